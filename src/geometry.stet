@@ -1,0 +1,54 @@
+// Positions and directions, in whole micrometres. Whole numbers make every test of a sign exact, so
+// rounding can't favor one side of a bridle over the other.
+//
+// x runs across the kite, y along its spine toward the nose, and z out toward the flyer.
+
+pub const micrometres_per_mm = 1000
+
+// A point can be up to 100 m from the origin on each axis, so that the products below fit.
+pub const max_coordinate = 100_000_000
+const max_offset = 2 * max_coordinate
+const max_component = 2 * max_offset * max_offset
+
+pub type Coordinate = Int where -max_coordinate <= it <= max_coordinate
+pub data Point { x: Coordinate, y: Coordinate, z: Coordinate }
+
+// A length of cord in millimetres, to a tenth.
+pub type Millimetres = Decimal(1)
+
+type Component = Int where -max_component <= it <= max_component
+pub data Vector { x: Component, y: Component, z: Component }
+
+// A vector that's small enough to run from one point to another.
+pub type Offset = Vector
+  where -max_offset <= it.x <= max_offset
+    and -max_offset <= it.y <= max_offset
+    and -max_offset <= it.z <= max_offset
+
+// Returns the point's mirror image, on the other side of the spine.
+pub fn Point.mirrored(self) -> Point { Point { ..self, x: -@x } }
+
+pub fn Point.offset_to(self, other: Point) -> Offset {
+  Vector { x: other.x - @x, y: other.y - @y, z: other.z - @z }
+}
+
+pub spec fn squared_distance(a: Point, b: Point) -> Int {
+  (a.x - b.x) * (a.x - b.x) + (a.y - b.y) * (a.y - b.y) + (a.z - b.z) * (a.z - b.z)
+}
+
+// Whether `length` is the distance from `a` to `b`, to the nearest tenth of a millimetre.
+pub spec fn is_distance(length: Millimetres, a: Point, b: Point) -> Bool {
+  low = max(length.units * 100 - 50, 0)
+  high = length.units * 100 + 50
+  length.units >= 0 and low * low <= squared_distance(a, b) < high * high
+}
+
+pub fn Point.distance_to(self, other: Point) -> Millimetres {
+  claim is_distance(result, self, other)
+
+  offset = @offset_to(other)
+  micrometres = Int(dot(offset, offset)).isqrt()
+  Millimetres.units((micrometres + 50) / 100)
+}
+
+pub fn dot(a: Vector, b: Vector) -> i128 { i128(a.x) * b.x + i128(a.y) * b.y + i128(a.z) * b.z }

@@ -1,0 +1,20 @@
+const origin = Point { x: 0, y: 0, z: 0 }
+
+test "a distance is rounded to the nearest tenth of a millimetre" {
+  expect origin.distance_to(Point { x: 200_000, y: -300_000, z: 600_000 }) == 700.0
+  expect origin.distance_to(Point { x: 1000, y: 1000, z: 0 }) == 1.4
+  expect origin.distance_to(Point { x: 0, y: 0, z: 1049 }) == 1.0
+  expect origin.distance_to(Point { x: 0, y: 0, z: 1050 }) == 1.1
+  expect origin.distance_to(origin) == 0.0
+}
+
+test "the longest distance fits" {
+  corner = Point { x: max_coordinate, y: max_coordinate, z: max_coordinate }
+  opposite = Point { x: -max_coordinate, y: -max_coordinate, z: -max_coordinate }
+  expect corner.distance_to(opposite) == 346_410.2
+}
+
+test "a distance is the same from either end, and in the mirror" (a: Point, b: Point) {
+  expect a.distance_to(b) == b.distance_to(a)
+  expect a.distance_to(b) == a.mirrored().distance_to(b.mirrored())
+}
