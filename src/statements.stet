@@ -1,0 +1,122 @@
+// Reads each line of a bridle file by itself. The layout module checks how the lines fit together.
+import ./geometry { Coordinate, Millimetres, Point }
+
+// Something wrong with the file. It has no line if it's about something that's missing.
+pub data Mistake { line: Int?, message: Text }
+
+// The angle in degrees between the flying line and the kite's spine, measured from the nose.
+pub type Angle = F64 where 0.0 < it < 180.0
+
+// The extra cord that one tied end uses up.
+pub type Allowance = Millimetres where 0 <= it <= 100_000
+
+pub type Role = attachment | knot
+
+// A named point that legs can be tied to.
+pub data Place { name: Text, role: Role, position: Point }
+
+// One way to tie the end of a leg, such as a bowline.
+pub data Tie { name: Text, allowance: Allowance }
+
+// The end of a leg as it's written, before its names are looked up.
+pub data NamedEnd { place: Text, tie: Text }
+
+pub type Statement =
+  | angle(Angle)
+  | tie(Tie)
+  | place(Place)
+  | tow_knot(Text)
+  | leg(NamedEnd, NamedEnd)
+
+table Keyword | usage: Str {
+  angle       | "angle DEGREES"
+  allowance   | "allowance TIE LENGTH"
+  attach      | "attach NAME X Y Z"
+  knot        | "knot NAME X Y Z"
+  line        | "line KNOT"
+  leg         | "leg POINT:TIE POINT:TIE"
+}
+
+// What's wrong with a line, before its number is known.
+type Unreadable { message: Text }
+
+// Returns the file's statements, each with its line number.
+pub fn parse(text: Str) -> List<(Int, Statement)> {
+  var statements = List<(Int, Statement)>()
+  for index, line in text.lines() {
+    (content, _comment) = line.cut('#')
+    words = content.words().list()
+    if words.is_empty() { continue }
+    statement = parse_statement(words[0], words[1..]) catch e {
+      fail Mistake { line: index + 1, message: e.message }
+    }
+
+    statements.push((index + 1, statement))
+  }
+
+  statements
+}
+
+fn parse_statement(first_word: Str, operands: [Str]) -> Statement {
+  keyword = Keyword.from_name(first_word) else {
+    known = Keyword.all.map(each => each.name).join(", ")
+    fail Unreadable { message: "\"{first_word}\" isn't one of: {known}" }
+  }
+
+  match (keyword, operands) {
+    (:angle, [degrees]) => :angle(parse_angle(degrees))
+    (:allowance, [name, length]) => :tie(Tie { name, allowance: parse_allowance(length) })
+    (:attach, [name, x, y, z]) => :place(parse_place(:attachment, name, x, y, z))
+    (:knot, [name, x, y, z]) => :place(parse_place(:knot, name, x, y, z))
+    (:line, [name]) => :tow_knot(name)
+    (:leg, [first, second]) => :leg(parse_end(first), parse_end(second))
+    else => fail Unreadable { message: "expected \"{keyword.usage}\"" }
+  }
+}
+
+fn parse_angle(word: Str) -> Angle {
+  if word.to_float() is some(degrees) and Angle.of(degrees) is some(angle) { return angle }
+  fail Unreadable { message: "\"{word}\" isn't an angle of more than 0 and less than 180 degrees" }
+}
+
+fn parse_allowance(word: Str) -> Allowance {
+  if Millimetres.read(word) is some(length) and Allowance.of(length) is some(allowance) {
+    return allowance
+  }
+
+  fail Unreadable {
+    message: "\"{word}\" isn't an allowance of 0 to 100000 mm, with at most one decimal place",
+  }
+}
+
+fn parse_place(role: Role, name: Str, x: Str, y: Str, z: Str) -> Place {
+  if name.has(':') {
+    fail Unreadable { message: "a point's name can't have a colon in it" }
+  }
+
+  position = Point { x: parse_coordinate(x), y: parse_coordinate(y), z: parse_coordinate(z) }
+  Place { name, role, position }
+}
+
+type ExactMillimetres = Decimal(3)  // Its units are micrometres.
+
+// Drawing programs export many decimal places, so these are rounded. Ties go away from zero, which
+// treats both sides of the kite alike.
+fn parse_coordinate(word: Str) -> Coordinate {
+  if word.to_float() is some(number)
+      and ExactMillimetres.from_float(number, :half_up) is some(rounded)
+      and Coordinate.of(rounded.units) is some(coordinate) {
+    return coordinate
+  }
+
+  fail Unreadable { message: "\"{word}\" isn't a coordinate of -100000 to 100000 mm" }
+}
+
+fn parse_end(word: Str) -> NamedEnd {
+  (place, after_colon) = word.cut(':')
+  if after_colon is some(tie) and not place.is_empty() and not tie.is_empty() {
+    return NamedEnd { place, tie }
+  }
+
+  fail Unreadable { message: "\"{word}\" needs a point and how it's tied, as in nose:bowline" }
+}

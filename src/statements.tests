@@ -1,0 +1,73 @@
+fn complaint(line: Str) -> Text {
+  _ = parse(line) catch e { return e.message }
+  "accepted"
+}
+
+test "each kind of line is read, and comments and blank lines are counted" {
+  text = "# A kite\r\nangle 72.5\n\nallowance loop 40.5 # doubled\n\tknot tow 0 -1.5 2e3\n"
+    + "attach nose 1 2 3\nline tow\nleg tow:loop nose:bowline"
+  expected: List<(Int, Statement)> = [
+    (2, :angle(72.5)),
+    (4, :tie(Tie { name: "loop", allowance: 40.5 })),
+    (
+      5,
+      :place(Place { name: "tow", role: :knot, position: Point { x: 0, y: -1500, z: 2_000_000 } }),
+    ),
+    (
+      6,
+      :place(Place {
+        name: "nose",
+        role: :attachment,
+        position: Point { x: 1000, y: 2000, z: 3000 },
+      }),
+    ),
+    (7, :tow_knot("tow")),
+    (8, :leg(NamedEnd { place: "tow", tie: "loop" }, NamedEnd { place: "nose", tie: "bowline" })),
+  ]
+  expect parse(text) == expected
+}
+
+test "coordinates are rounded alike on both sides of the kite" (whole: u16, fraction: u16) {
+  word = "{whole}.{fraction}"
+  expect parse_coordinate("-{word}") == -parse_coordinate(word)
+}
+
+expect parse_coordinate("1.0005") == 1001
+expect parse_coordinate("-100000") == -100_000_000
+
+test "a mistake has its line number" {
+  expect parse("angle 70\n\nknot a 1 2") fails Mistake {
+    line: some(3),
+    message: "expected \"knot NAME X Y Z\"",
+  }
+}
+
+test "a line with the wrong words is refused" {
+  expect complaint("nose 1 2 3").starts_with("\"nose\" isn't one of: angle, allowance, attach, ")
+  expect complaint("angle 70 80") == "expected \"angle DEGREES\""
+  expect complaint("leg a:x") == "expected \"leg POINT:TIE POINT:TIE\""
+  expect complaint("knot a:b 1 2 3") == "a point's name can't have a colon in it"
+}
+
+test "an end has to say how it's tied" {
+  end = each("b", "b:", ":x")
+  expect complaint("leg a:x {end}")
+    == "\"{end}\" needs a point and how it's tied, as in nose:bowline"
+}
+
+test "an angle is checked" {
+  word = each("0", "180", "-5", "nan", "steep")
+  expect complaint("angle {word}")
+    == "\"{word}\" isn't an angle of more than 0 and less than 180 degrees"
+}
+
+test "an allowance is checked" {
+  word = each("-0.1", "100000.1", "3.17", "5mm")
+  expect complaint("allowance loop {word}")
+    == "\"{word}\" isn't an allowance of 0 to 100000 mm, with at most one decimal place"
+}
+
+test "a coordinate is checked" {
+  word = each("100000.001", "-100000.001", "1e300", "inf", "1,5")
+  expect complaint("knot a 0 {word} 0") == "\"{word}\" isn't a coordinate of -100000 to 100000 mm"
+}
