@@ -1,0 +1,143 @@
+// Reads a bridle file, and looks up the names in it. Its lines can be in any order.
+import ./statements { Angle, Mistake, NamedEnd, Place, Tie }
+
+pub data End { place: Place, tie: Tie }
+
+// One piece of cord, and the line of the file that gives it.
+pub data Leg { first: End, second: End, line: Int }
+
+pub data Layout {
+  angle: Angle,
+  tow_knot: Place,  // The flying line is tied here.
+  legs: List<Leg>,
+}
+
+// A value, and the line of the file that gives it.
+data Given<T> { value: T, line: Int }
+
+// What the file says, before the names in its legs are looked up.
+type Draft {
+  angle: Given<Angle>? = none,
+  tow_knot: Given<Text>? = none,
+  ties: Map<Text, Given<Tie>> = Map(),
+  places: Map<Text, Given<Place>> = Map(),
+  legs: List<Given<(NamedEnd, NamedEnd)>> = [],
+}
+
+pub fn parse(text: Str) -> Layout {
+  draft = Draft.parse(text)
+  angle = draft.angle else fail missing("the flying angle", "angle 75")
+  tow_name = draft.tow_knot else fail missing("where the flying line is tied", "line tow")
+  tow_knot = draft.place(tow_name.value, tow_name.line)
+  if tow_knot.role != :knot {
+    message = "the flying line has to be tied to a knot, and {tow_knot.name} is on the kite"
+    fail Mistake { line: tow_name.line, message }
+  }
+
+  var legs = List<Leg>()
+  for leg in draft.legs { legs.push(draft.leg(leg.value.0, leg.value.1, leg.line)) }
+  check_no_leg_is_repeated(legs)
+  check_every_place_is_used(draft.places, legs)
+  Layout { angle: angle.value, tow_knot, legs }
+}
+
+fn missing(what: Str, example: Str) -> Mistake {
+  Mistake { line: none, message: "the file doesn't give {what}, as in \"{example}\"" }
+}
+
+fn repeated(what: Str, line: Int, earlier_line: Int) -> Mistake {
+  Mistake { line, message: "{what} is already given on line {earlier_line}" }
+}
+
+fn Draft.parse(text: Str) -> Draft {
+  var draft = Draft {}
+  for (line, statement) in statements.parse(text) {
+    match statement {
+      :angle(angle) => {
+        if draft.angle is some(earlier) { fail repeated("the angle", line, earlier.line) }
+        draft.angle = Given { value: angle, line }
+      }
+      :tow_knot(name) => {
+        if draft.tow_knot is some(earlier) { fail repeated("the flying line", line, earlier.line) }
+        draft.tow_knot = Given { value: name, line }
+      }
+      :tie(tie) => draft.add_tie(tie, line)
+      :place(place) => draft.add_place(place, line)
+      :leg(first, second) => draft.legs.push(Given { value: (first, second), line })
+    }
+  }
+
+  draft
+}
+
+fn Draft.add_tie(edit self, tie: Tie, line: Int) {
+  if @ties.get(tie.name) is some(earlier) {
+    fail repeated("the allowance for {tie.name}", line, earlier.line)
+  }
+
+  @ties[tie.name] = Given { value: tie, line }
+}
+
+fn Draft.add_place(edit self, place: Place, line: Int) {
+  if @places.get(place.name) is some(earlier) {
+    fail repeated("a point called {place.name}", line, earlier.line)
+  }
+
+  @places[place.name] = Given { value: place, line }
+}
+
+fn Draft.place(self, name: Str, line: Int) -> Place {
+  place = @places.get(name) else fail Mistake { line, message: "there's no point called {name}" }
+  place.value
+}
+
+fn Draft.end(self, named: NamedEnd, line: Int) -> End {
+  place = @place(named.place, line)
+  tie = @ties.get(named.tie)
+    else fail Mistake { line, message: "there's no allowance for {named.tie}" }
+  End { place, tie: tie.value }
+}
+
+fn Draft.leg(self, first: NamedEnd, second: NamedEnd, line: Int) -> Leg {
+  leg = Leg { first: @end(first, line), second: @end(second, line), line }
+  if leg.first.place.position == leg.second.place.position {
+    fail Mistake { line, message: "both ends of this leg are in the same place" }
+  }
+
+  if leg.first.place.role == :attachment and leg.second.place.role == :attachment {
+    fail Mistake {
+      line,
+      message: "both ends of this leg are on the kite, so the line can't pull it",
+    }
+  }
+
+  leg
+}
+
+fn check_no_leg_is_repeated(legs: [Leg]) {
+  var lines = Map<(Text, Text), Int>()
+  for leg in legs {
+    (first, second) = (leg.first.place.name, leg.second.place.name)
+    if lines.get((first, second)) is some(earlier_line) {
+      fail repeated("a leg between {first} and {second}", leg.line, earlier_line)
+    }
+
+    lines[(first, second)] = leg.line
+    lines[(second, first)] = leg.line
+  }
+}
+
+// A point that nothing is tied to most likely means that a leg was left out.
+fn check_every_place_is_used(places: Map<Text, Given<Place>>, legs: [Leg]) {
+  var used = Set<Text>()
+  for leg in legs {
+    used.add(leg.first.place.name)
+    used.add(leg.second.place.name)
+  }
+
+  for name, place in places {
+    if not used.has(name) {
+      fail Mistake { line: place.line, message: "no leg is tied to {name}" }
+    }
+  }
+}

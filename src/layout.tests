@@ -1,0 +1,71 @@
+const two_legs = """
+  leg tow:loop nose:bowline
+  leg tail:loop tow:bowline
+  angle 90
+  line tow
+  allowance loop 40
+  allowance bowline 75.5
+  attach nose 0 300 0
+  attach tail 0 -300 0
+  knot tow 0 0 400
+  """
+
+fn complaint(text: Str) -> Text {
+  _ = parse(text) catch e {
+    return if e.line is some(line) { "{line}: {e.message}" } else { e.message }
+  }
+
+  "accepted"
+}
+
+fn complaint_with(extra_lines: Str) -> Text { complaint("{two_legs}\n{extra_lines}") }
+
+test "names are looked up, even if they're given further down" {
+  layout = parse(two_legs)
+  expect layout.angle == 90.0 and layout.tow_knot.position.z == 400_000
+  expect layout.legs.map(
+    leg => (leg.line, leg.first.place.position.y, leg.first.tie.allowance.text())
+  ) == [(1, 0, "40.0"), (2, -300_000, "40.0")]
+  expect layout.legs.map(leg => (leg.second.place.position.y, leg.second.tie.allowance.text()))
+    == [(300_000, "75.5"), (0, "75.5")]
+}
+
+test "the angle and the flying line are required" {
+  expect complaint("") == "the file doesn't give the flying angle, as in \"angle 75\""
+  expect complaint("angle 75")
+    == "the file doesn't give where the flying line is tied, as in \"line tow\""
+  expect complaint(two_legs.replace("line tow", "line nose"))
+    == "4: the flying line has to be tied to a knot, and nose is on the kite"
+}
+
+test "nothing can be given twice" {
+  expect complaint_with("angle 90") == "10: the angle is already given on line 3"
+  expect complaint_with("line tow") == "10: the flying line is already given on line 4"
+  expect complaint_with("allowance loop 1")
+    == "10: the allowance for loop is already given on line 5"
+  expect complaint_with("knot nose 1 2 3") == "10: a point called nose is already given on line 7"
+  expect complaint_with("leg tow:loop nose:loop")
+    == "10: a leg between tow and nose is already given on line 1"
+  expect complaint_with("leg nose:loop tow:loop")
+    == "10: a leg between nose and tow is already given on line 1"
+}
+
+test "an unknown name is refused" {
+  expect complaint_with("leg tow:loop tip:loop") == "10: there's no point called tip"
+  expect complaint_with("leg tow:hitch nose:loop") == "10: there's no allowance for hitch"
+  expect complaint(two_legs.replace("line tow", "line toe")) == "4: there's no point called toe"
+}
+
+test "a leg that can't be pulled is refused" {
+  expect complaint_with("leg tow:loop tow:loop")
+    == "10: both ends of this leg are in the same place"
+  expect complaint_with("knot twin 0 0 400\nleg tow:loop twin:loop")
+    == "11: both ends of this leg are in the same place"
+  expect complaint_with("leg nose:loop tail:loop")
+    == "10: both ends of this leg are on the kite, so the line can't pull it"
+}
+
+test "every point needs a leg, but an allowance can be unused" {
+  expect complaint_with("attach tip 300 0 0") == "10: no leg is tied to tip"
+  expect complaint_with("allowance hitch 30") == "accepted"
+}
