@@ -1,0 +1,137 @@
+// Works out how much cord to cut for each leg.
+import ./geometry { Millimetres, Point, is_distance }
+import ./layout { Leg }
+import ./statements { Mistake }
+
+pub data Cut {
+  span: Millimetres,    // from end to end, once it's tied
+  length: Millimetres,  // as it's cut
+}
+
+// Whether `cut` is the leg's span plus one allowance for each of its ends.
+pub spec fn is_cut_for(cut: Cut, leg: Leg) -> Bool {
+  is_distance(cut.span, leg.first.place.position, leg.second.place.position)
+    and cut.length == cut.span + leg.first.tie.allowance + leg.second.tie.allowance
+}
+
+spec fn are_opposite(a: Point, b: Point) -> Bool { a.x == -b.x and a.y == b.y and a.z == b.z }
+
+// It doesn't matter which end of a leg is written first.
+pub spec fn are_mirror_images(a: Leg, b: Leg) -> Bool {
+  (a1, a2) = (a.first.place.position, a.second.place.position)
+  (b1, b2) = (b.first.place.position, b.second.place.position)
+  (are_opposite(a1, b1) and are_opposite(a2, b2)) or (are_opposite(a1, b2) and are_opposite(a2, b1))
+}
+
+// Whether there's one cut for each leg, in order, and mirror images have the same length.
+pub spec fn is_cutting_list(cuts: [Cut], legs: [Leg]) -> Bool {
+  cuts.size == legs.size
+    and (every i in 0..legs.size { is_cut_for(cuts[i], legs[i]) })
+    and every i in 0..legs.size {
+      every j in 0..legs.size {
+        if are_mirror_images(legs[i], legs[j]) { cuts[i].length == cuts[j].length }
+      }
+    }
+}
+
+// Fails if two legs are mirror images, but their allowances would make them different lengths.
+pub fn cut_legs(legs: [Leg]) -> List<Cut> {
+  claim if succeeds { is_cutting_list(result, legs) }
+
+  check_mirror_images(legs)
+  cuts = legs.map(cut_leg)
+  prove every i in 0..legs.size {
+    every j in 0..legs.size {
+      if are_mirror_images(legs[i], legs[j]) { cuts[i].span == cuts[j].span }
+    }
+  } by {
+    mirror_images_span_alike(legs[i], legs[j], cuts[i], cuts[j])
+  }
+
+  cuts
+}
+
+proof fn mirror_images_span_alike(a: Leg, b: Leg, a_cut: Cut, b_cut: Cut) {
+  require is_cut_for(a_cut, a) and is_cut_for(b_cut, b)
+  claim if are_mirror_images(a, b) { a_cut.span == b_cut.span }
+
+  prove if are_mirror_images(a, b) {
+    geometry.squared_distance(a.first.place.position, a.second.place.position)
+      == geometry.squared_distance(b.first.place.position, b.second.place.position)
+  }
+}
+
+fn cut_leg(leg: Leg) -> Cut {
+  claim is_cut_for(result, leg)
+
+  span = leg.first.place.position.distance_to(leg.second.place.position)
+  Cut { span, length: span + allowances(leg) }
+}
+
+fn allowances(leg: Leg) -> Millimetres { leg.first.tie.allowance + leg.second.tie.allowance }
+
+fn ends(leg: Leg) -> (Point, Point) { (leg.first.place.position, leg.second.place.position) }
+
+fn mirrored_ends(leg: Leg) -> (Point, Point) {
+  (leg.first.place.position.mirrored(), leg.second.place.position.mirrored())
+}
+
+spec fn runs_between(leg: Leg, pair: (Point, Point)) -> Bool {
+  ends(leg) == pair or ends(leg) == (pair.1, pair.0)
+}
+
+// Returns the position in `legs` of a leg between each pair of points, in either order.
+fn index_by_ends(legs: [Leg]) -> Map<(Point, Point), Size> {
+  claim every pair, index in result { index < legs.size and runs_between(legs[index], pair) }
+  claim every leg in legs { result.has(ends(leg)) }
+  claim every a: Point, b: Point { result.get((a, b)) == result.get((b, a)) }
+
+  var leg_between = Map<(Point, Point), Size>()
+  for index, leg in legs {
+    (first, second) = ends(leg)
+    leg_between[(first, second)] = index
+    leg_between[(second, first)] = index
+  }
+
+  leg_between
+}
+
+fn check_mirror_images(legs: [Leg]) {
+  claim if succeeds {
+    every i in 0..legs.size {
+      every j in 0..legs.size {
+        if are_mirror_images(legs[i], legs[j]) { allowances(legs[i]) == allowances(legs[j]) }
+      }
+    }
+  }
+
+  leg_between = index_by_ends(legs)
+  for at, leg in legs {
+    invariant every i in 0..at {
+      if leg_between.get(mirrored_ends(legs[i])) is some(k) {
+        allowances(legs[i]) == allowances(legs[k])
+      }
+    }
+
+    image = legs[leg_between.get(mirrored_ends(leg)) else continue]
+    if allowances(leg) != allowances(image) {
+      message = "this leg mirrors the one on line {image.line}, so they have to be the same length,"
+        + " but their allowances add up to {allowances(leg)} and {allowances(image)} mm"
+      fail Mistake { line: leg.line, message }
+    }
+  }
+
+  // Several legs may run between the same two positions, so two mirror images are compared by way
+  // of the one that the map holds.
+  prove every i in 0..legs.size {
+    every j in 0..legs.size {
+      if are_mirror_images(legs[i], legs[j]) { allowances(legs[i]) == allowances(legs[j]) }
+    }
+  } by {
+    spec k = leg_between[mirrored_ends(legs[i])]
+    prove allowances(legs[i]) == allowances(legs[k])
+    prove leg_between.has(mirrored_ends(legs[k]))
+    prove mirrored_ends(legs[k]) == mirrored_ends(legs[j])
+      or mirrored_ends(legs[k]) == (mirrored_ends(legs[j]).1, mirrored_ends(legs[j]).0)
+  }
+}
