@@ -2,6 +2,7 @@
 // rounding can't favor one side of a bridle over the other.
 //
 // x runs across the kite, y along its spine toward the nose, and z out toward the flyer.
+import vectors { Vec3 }
 
 pub const micrometres_per_mm = 1000
 
@@ -52,3 +53,14 @@ pub fn Point.distance_to(self, other: Point) -> Millimetres {
 }
 
 pub fn dot(a: Vector, b: Vector) -> i128 { i128(a.x) * b.x + i128(a.y) * b.y + i128(a.z) * b.z }
+
+pub fn cross(a: Offset, b: Offset) -> Vector {
+  Vector { x: a.y * b.z - a.z * b.y, y: a.z * b.x - a.x * b.z, z: a.x * b.y - a.y * b.x }
+}
+
+// The signed volume that three offsets span, which is 0 if they lie in one plane.
+pub fn volume(a: Offset, b: Offset, c: Offset) -> i128 { dot(a, cross(b, c)) }
+
+pub fn Vector.is_zero(self) -> Bool { @x == 0 and @y == 0 and @z == 0 }
+
+pub fn Vector.to_floats(self) -> Vec3<F64> { vectors.vec3(F64(@x), F64(@y), F64(@z)) }

@@ -1,0 +1,161 @@
+// Decides whether one, two or three of a knot's legs can hold the pull on it by themselves.
+//
+// Each force on the knot is a weight times an offset: the one from the knot to the far end of that
+// cord. Weights are whole numbers, so only their ratios matter, and a negative one would be a push.
+part proofs/support
+
+import big { Integer }
+import ./geometry { Offset, Vector, cross, dot, volume }
+
+// Legs that lie in one plane or one line can't resist a pull across it, and a rounded position is
+// never quite in it. So a direction may be out by 1 part in this many, which is about 0.57 degrees.
+pub const tolerance = 100
+
+pub data Load {
+  leg: Size,  // its position among the knot's legs
+  offset: Offset,
+  weight: i128,
+}
+
+// One way to hold a knot in place. The legs that it doesn't list carry nothing.
+pub data Support { pull_weight: i128, loads: List<Load> }
+
+// A vector with no limit on its size.
+pub spec data Force { x: Int, y: Int, z: Int }
+
+pub spec fn exact(v: Vector) -> Force { Force { x: v.x, y: v.y, z: v.z } }
+pub spec fn inner(a: Force, b: Force) -> Int { a.x * b.x + a.y * b.y + a.z * b.z }
+
+// The sum of the forces on the knot.
+pub spec fn leftover(support: Support, pull: Offset) -> Force {
+  Force {
+    x: support.pull_weight * pull.x + support.loads.sum(load => load.weight * load.offset.x),
+    y: support.pull_weight * pull.y + support.loads.sum(load => load.weight * load.offset.y),
+    z: support.pull_weight * pull.z + support.loads.sum(load => load.weight * load.offset.z),
+  }
+}
+
+// Whether `a` and `b` are at right angles, to within 1 part in 100.
+pub spec fn is_nearly_square(a: Force, b: Force) -> Bool {
+  10_000 * inner(a, b) * inner(a, b) <= inner(a, a) * inner(b, b)
+}
+
+// Whether the knot balances with no leg pushing. Up to 1% of the pull may be left over, but only at
+// right angles to every leg, where it can't make one slack.
+pub spec fn holds(support: Support, pull: Offset, legs: [Offset]) -> Bool {
+  rest = leftover(support, pull)
+  support.pull_weight > 0
+    and support.loads.all(load => load.weight >= 0 and legs.get(load.leg) == load.offset)
+    and 10_000 * inner(rest, rest)
+      <= support.pull_weight * support.pull_weight * inner(exact(pull), exact(pull))
+    and every leg in legs { is_nearly_square(exact(leg), rest) }
+}
+
+// Three legs that aren't in one plane balance a pull in exactly one way, given by Cramer's rule.
+pub fn by_three(pull: Offset, legs: [Offset], i: Size, j: Size, k: Size) -> Support? {
+  require i < legs.size and j < legs.size and k < legs.size
+  claim if result is some(found) { holds(found, pull, legs) }
+
+  (a, b, c) = (legs[i], legs[j], legs[k])
+  spanned = volume(a, b, c)
+  if spanned == 0 { return none }
+  sign = if spanned > 0 { 1 } else { -1 }
+  a_weight = -sign * volume(pull, b, c)
+  b_weight = -sign * volume(a, pull, c)
+  c_weight = -sign * volume(a, b, pull)
+  if a_weight < 0 or b_weight < 0 or c_weight < 0 { return none }
+  support = Support {
+    pull_weight: sign * spanned,
+    loads: [
+      Load { leg: i, offset: a, weight: a_weight },
+      Load { leg: j, offset: b, weight: b_weight },
+      Load { leg: k, offset: c, weight: c_weight },
+    ],
+  }
+
+  proof nothing_left_holds(support, pull, legs)
+  support
+}
+
+// This only applies to a flat knot, where the pull and all the legs are nearly in one plane. The
+// part of the pull that's in the plane is balanced exactly.
+pub fn by_two(pull: Offset, legs: [Offset], i: Size, j: Size) -> Support? {
+  require i < legs.size and j < legs.size
+  claim if result is some(found) { holds(found, pull, legs) }
+
+  (a, b) = (legs[i], legs[j])
+  normal = cross(a, b)
+  if normal.is_zero() { return none }
+  a_weight = -dot(cross(pull, b), normal)
+  b_weight = -dot(cross(a, pull), normal)
+  if a_weight < 0 or b_weight < 0 { return none }
+  if not is_near_plane(pull, normal) or legs.any(leg => not is_near_plane(leg, normal)) {
+    return none
+  }
+
+  support = Support {
+    pull_weight: dot(normal, normal),
+    loads: [
+      Load { leg: i, offset: a, weight: a_weight },
+      Load { leg: j, offset: b, weight: b_weight },
+    ],
+  }
+
+  spec across = inner(exact(pull), exact(normal))
+  spec rest = leftover(support, pull)
+  prove rest == scaled(across, exact(normal)) by {
+    leftover_of_two(exact(pull), exact(a), exact(b), exact(normal))
+  }
+
+  prove support.pull_weight == inner(exact(normal), exact(normal))
+  prove support.pull_weight > 0 by { has_length(exact(normal)) }
+  proof little_is_left_across_plane(exact(pull), exact(normal), rest, support.pull_weight)
+  prove every leg in legs { is_nearly_square(exact(leg), rest) } by {
+    scaling_keeps_square(exact(leg), exact(normal), across)
+  }
+
+  support
+}
+
+// This only applies to a straight knot, where all the legs are in one line and the pull nearly is.
+pub fn by_one(pull: Offset, legs: [Offset], i: Size) -> Support? {
+  require i < legs.size
+  claim if result is some(found) { holds(found, pull, legs) }
+
+  a = legs[i]
+  weight = -dot(pull, a)
+  if weight <= 0 { return none }
+  if not is_near_line(pull, a) or legs.any(leg => not cross(a, leg).is_zero()) { return none }
+  support = Support { pull_weight: dot(a, a), loads: [Load { leg: i, offset: a, weight }] }
+
+  spec rest = leftover(support, pull)
+  prove rest == across_line(exact(pull), exact(a))
+  proof has_length(exact(a))
+  proof little_is_left_across_line(exact(pull), exact(a), rest)
+  prove every leg in legs { is_nearly_square(exact(leg), rest) } by {
+    parallel_is_square(exact(pull), exact(a), exact(leg))
+  }
+
+  support
+}
+
+fn is_near_plane(offset: Offset, normal: Vector) -> Bool {
+  claim result == is_nearly_square(exact(offset), exact(normal))
+
+  across = dot(offset, normal)
+  is_within_tolerance(product(across, across), product(dot(offset, offset), dot(normal, normal)))
+}
+
+fn is_near_line(offset: Offset, line: Offset) -> Bool {
+  across = cross(offset, line)
+  is_within_tolerance(
+    Integer.from_i128(dot(across, across)),
+    product(dot(offset, offset), dot(line, line)),
+  )
+}
+
+fn is_within_tolerance(part_squared: Integer, whole_squared: Integer) -> Bool {
+  part_squared.mul_int(tolerance * tolerance).compare(whole_squared) <= 0
+}
+
+fn product(a: i128, b: i128) -> Integer { Integer.from_i128(a).mul(Integer.from_i128(b)) }
