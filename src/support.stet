@@ -117,7 +117,8 @@ pub fn by_two(pull: Offset, legs: [Offset], i: Size, j: Size) -> Support? {
   support
 }
 
-// This only applies to a straight knot, where all the legs are in one line and the pull nearly is.
+// The pull has to be nearly in line with the leg. Besides a knot with one leg, this covers a pull
+// along the ridge of a slightly bent fan, which just misses the pairs of legs on both sides of it.
 pub fn by_one(pull: Offset, legs: [Offset], i: Size) -> Support? {
   require i < legs.size
   claim if result is some(found) { holds(found, pull, legs) }
@@ -125,37 +126,62 @@ pub fn by_one(pull: Offset, legs: [Offset], i: Size) -> Support? {
   a = legs[i]
   weight = -dot(pull, a)
   if weight <= 0 { return none }
-  if not is_near_line(pull, a) or legs.any(leg => not cross(a, leg).is_zero()) { return none }
+  if not is_near_line(pull, a) or legs.any(leg => not is_unaffected(leg, pull, a)) { return none }
   support = Support { pull_weight: dot(a, a), loads: [Load { leg: i, offset: a, weight }] }
 
   spec rest = leftover(support, pull)
   prove rest == across_line(exact(pull), exact(a))
   proof has_length(exact(a))
   proof little_is_left_across_line(exact(pull), exact(a), rest)
-  prove every leg in legs { is_nearly_square(exact(leg), rest) } by {
-    parallel_is_square(exact(pull), exact(a), exact(leg))
-  }
+  prove every leg in legs { is_nearly_square(exact(leg), rest) }
 
   support
+}
+
+// Whether the part of the pull that's across `line` would neither load `leg` nor make it slack.
+fn is_unaffected(leg: Offset, pull: Offset, line: Offset) -> Bool {
+  claim if result {
+    is_nearly_square(exact(leg), across_line(exact(pull), exact(line)))
+  }
+
+  (pull_across, leg_across) = (cross(line, pull), cross(line, leg))
+  slackening = dot(leg_across, pull_across)
+  lengths = dot(leg, leg) * dot(line, line)
+  swing = dot(pull_across, pull_across)
+  prove lengths == inner(exact(leg), exact(leg)) * inner(exact(line), exact(line))
+  prove swing == inner(exact(pull_across), exact(pull_across))
+  is_square = is_within_tolerance(slackening, lengths, swing)
+  proof square_across_line(
+    exact(pull),
+    exact(line),
+    exact(leg),
+    exact(pull_across),
+    exact(leg_across),
+    slackening,
+    lengths,
+    swing,
+    is_square,
+  )
+  slackening >= 0 and is_square
 }
 
 fn is_near_plane(offset: Offset, normal: Vector) -> Bool {
   claim result == is_nearly_square(exact(offset), exact(normal))
 
-  across = dot(offset, normal)
-  is_within_tolerance(product(across, across), product(dot(offset, offset), dot(normal, normal)))
+  is_within_tolerance(dot(offset, normal), dot(offset, offset), dot(normal, normal))
 }
 
 fn is_near_line(offset: Offset, line: Offset) -> Bool {
   across = cross(offset, line)
-  is_within_tolerance(
-    Integer.from_i128(dot(across, across)),
-    product(dot(offset, offset), dot(line, line)),
-  )
+  dot(across, across) <= dot(offset, offset) * dot(line, line) / (tolerance * tolerance)
 }
 
-fn is_within_tolerance(part_squared: Integer, whole_squared: Integer) -> Bool {
-  part_squared.mul_int(tolerance * tolerance).compare(whole_squared) <= 0
+// Whether two vectors are nearly at right angles, given their dot product and squared lengths.
+fn is_within_tolerance(dot_product: i128, first_squared: i128, second_squared: i128) -> Bool {
+  claim result == (10_000 * dot_product * dot_product <= first_squared * second_squared)
+
+  scaled_square = product(dot_product, dot_product).mul_int(tolerance * tolerance)
+  scaled_square.compare(product(first_squared, second_squared)) <= 0
 }
 
 fn product(a: i128, b: i128) -> Integer { Integer.from_i128(a).mul(Integer.from_i128(b)) }

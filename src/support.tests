@@ -37,6 +37,13 @@ test "a knot gets no tolerance in a direction that another leg reaches in" {
   expect by_one(toward(0, -301, 400), legs, 0) is none
 }
 
+test "one leg holds a pull along the ridge of a bent fan, but not one that a pair could hold" {
+  fan = [toward(-1, 0, -4000), toward(0, 3000, -4000), toward(0, -3000, -4000)]
+  expect by_two(toward(1, 0, 1000), fan, 0, each(1, 2)) is none
+  expect by_one(toward(1, 0, 1000), fan, 0) is not none
+  expect by_one(toward(-1, 0, 1000), fan, 0) is none
+}
+
 test "legs that don't span enough directions are left to a smaller support" {
   legs = [toward(0, 0, -1), toward(0, 0, -2), toward(0, 1, -1)]
   expect by_three(toward(0, 0, 1), legs, 0, 1, 2) is none

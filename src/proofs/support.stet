@@ -8,7 +8,7 @@ spec fn outer(a: Force, b: Force) -> Force {
 spec fn scaled(k: Int, a: Force) -> Force { Force { x: k * a.x, y: k * a.y, z: k * a.z } }
 spec fn plus(a: Force, b: Force) -> Force { Force { x: a.x + b.x, y: a.y + b.y, z: a.z + b.z } }
 
-proof fn has_length(a: Force) {
+pub proof fn has_length(a: Force) {
   claim inner(a, a) >= 0
   claim if a.x != 0 or a.y != 0 or a.z != 0 { inner(a, a) > 0 }
 }
@@ -73,14 +73,32 @@ proof fn little_is_left_across_line(pull: Force, a: Force, rest: Force) {
   mul_monotonic(10_000 * across, inner(pull, pull) * inner(a, a), inner(a, a))
 }
 
-proof fn parallel_is_square(pull: Force, a: Force, leg: Force) {
-  require outer(a, leg) == Force { x: 0, y: 0, z: 0 }
-  claim is_nearly_square(leg, across_line(pull, a))
+proof fn measure_across_line(pull: Force, a: Force, leg: Force) {
+  spec rest = across_line(pull, a)
+  claim inner(leg, rest) == inner(outer(a, leg), outer(a, pull))
+  claim inner(rest, rest) == inner(a, a) * inner(outer(a, pull), outer(a, pull))
+}
+
+proof fn square_across_line(
+  pull: Force,
+  a: Force,
+  leg: Force,
+  pull_across: Force,
+  leg_across: Force,
+  part: Int,
+  lengths: Int,
+  swing: Int,
+  is_square: Bool,
+) {
+  require pull_across == outer(a, pull) and leg_across == outer(a, leg)
+  require part == inner(leg_across, pull_across)
+  require lengths == inner(leg, leg) * inner(a, a) and swing == inner(pull_across, pull_across)
+  require is_square == (10_000 * part * part <= lengths * swing)
+  claim if is_square { is_nearly_square(leg, across_line(pull, a)) }
 
   spec rest = across_line(pull, a)
-  prove inner(leg, rest) == inner(outer(a, leg), outer(a, pull))
-  prove inner(leg, rest) == 0
-  has_length(leg)
-  has_length(rest)
-  mul_nonnegative(inner(leg, leg), inner(rest, rest))
+  measure_across_line(pull, a, leg)
+  prove inner(leg, rest) == part
+  prove inner(rest, rest) == inner(a, a) * inner(pull_across, pull_across)
+  prove inner(leg, leg) * inner(rest, rest) == lengths * swing
 }

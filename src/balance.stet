@@ -1,0 +1,140 @@
+// Decides whether a knot balances with every one of its legs under tension.
+//
+// Whatever tensions a pull gives the legs, they're a blend of supports that each use at most three.
+// So this tries them all: a leg can be taut only if some support loads it, and if each leg can,
+// then the average of the supports keeps them all taut at once. That takes time in proportion to
+// the cube of the number of legs, but it favors no leg, so mirror images get the same tension.
+part proofs/balance
+
+import ./geometry { Offset }
+import ./support { Force, Load, Support, exact, holds, inner }
+
+// A leg that can't take this much of its knot's pull is slack. Otherwise the last digit of a
+// coordinate could decide whether a leg with nothing to do is accepted.
+const least_share = 0.001
+
+pub data Tensions {
+  shares: List<F64>,  // each leg's tension, as a multiple of the pull on the knot
+  is_unique: Bool,    // If not, the legs could also share the pull in other ways.
+}
+
+pub type Balance =
+  | taut(Tensions)
+  | idle_legs(List<Size>)  // The other legs take all of the pull.
+  | unheld                 // No tensions balance the pull.
+
+// A weight for the pull, and any number of loads. The loads on one leg add up.
+pub spec data Blend { pull_weight: Int, loads: List<Load> }
+
+pub spec fn net_force(blend: Blend, pull: Offset) -> Force {
+  Force {
+    x: blend.pull_weight * pull.x + blend.loads.sum(load => load.weight * load.offset.x),
+    y: blend.pull_weight * pull.y + blend.loads.sum(load => load.weight * load.offset.y),
+    z: blend.pull_weight * pull.z + blend.loads.sum(load => load.weight * load.offset.z),
+  }
+}
+
+// Whether no leg pushes, and the forces cancel to within 1% of the pull.
+pub spec fn cancels(blend: Blend, pull: Offset, legs: [Offset]) -> Bool {
+  net = net_force(blend, pull)
+  blend.loads.all(load => load.weight >= 0 and legs.get(load.leg) == load.offset)
+    and 10_000 * inner(net, net)
+      <= blend.pull_weight * blend.pull_weight * inner(exact(pull), exact(pull))
+}
+
+pub spec fn pulls_on(loads: [Load], leg: Int) -> Bool {
+  loads.any(load => load.leg == leg and load.weight > 0)
+}
+
+// Whether the forces can balance with every leg under tension at once.
+pub spec fn can_all_be_taut(pull: Offset, legs: [Offset]) -> Bool {
+  any blend: Blend {
+    blend.pull_weight > 0
+      and cancels(blend, pull, legs)
+      and every leg in 0..legs.size { pulls_on(blend.loads, leg) }
+  }
+}
+
+// Whether this leg has tension in a balance that owes nothing to the tolerance along any leg.
+pub spec fn can_be_taut(leg: Int, pull: Offset, legs: [Offset]) -> Bool {
+  any found: Support { holds(found, pull, legs) and pulls_on(found.loads, leg) }
+}
+
+// `pull` and `legs` run from the knot to the far end of each cord.
+pub fn judge(pull: Offset, legs: [Offset]) -> Balance {
+  claim if result is :taut(_) { can_all_be_taut(pull, legs) }
+  claim if result is :taut(_) {
+    every leg in 0..legs.size { can_be_taut(leg, pull, legs) }
+  }
+
+  var tally = Tally.new(pull, legs)
+  for i in 0..legs.size {
+    tally.add(support.by_one(pull, legs, i))
+    for j in 0..i {
+      tally.add(support.by_two(pull, legs, i, j))
+      for k in 0..j { tally.add(support.by_three(pull, legs, i, j, k)) }
+    }
+  }
+
+  if tally.support_count == 0 { return :unheld }
+  var idle = List<Size>()
+  for leg, is_taut in tally.is_taut {
+    invariant idle.is_empty() == tally.is_taut[..leg].all(each => each)
+
+    if not is_taut { idle.push(leg) }
+  }
+
+  if not idle.is_empty() { return :idle_legs(idle) }
+  proof blend_is_example(tally.blend, pull, legs)
+  :taut(Tensions {
+    shares: tally.share_totals.map(total => total / F64(tally.support_count)),
+    is_unique: tally.support_count == 1,
+  })
+}
+
+// What the supports that have been found so far add up to.
+type Tally {
+  pull: Offset,
+  legs: List<Offset>,
+  support_count: Int,
+  share_totals: List<F64>,
+  is_taut: List<Bool>,
+  blend: ProofOnly<Blend>,
+}
+  claim @is_taut.size == @legs.size and @share_totals.size == @legs.size
+  claim @blend.pull_weight >= @support_count >= 0 and cancels(@blend, @pull, @legs)
+  claim every leg in 0..@legs.size {
+    if @is_taut[leg] { pulls_on(@blend.loads, leg) }
+  }
+  claim every leg in 0..@legs.size {
+    if @is_taut[leg] { can_be_taut(leg, @pull, @legs) }
+  }
+
+fn Tally.new(pull: Offset, legs: [Offset]) -> Tally {
+  Tally {
+    pull,
+    legs,
+    support_count: 0,
+    share_totals: List.filled(legs.size, 0.0),
+    is_taut: List.filled(legs.size, false),
+    blend: proof_only(Blend { pull_weight: 0, loads: [] }),
+  }
+}
+
+fn Tally.add(edit self, candidate: Support?) {
+  proved require if candidate is some(found) { holds(found, @pull, @legs) }
+  claim @pull == old @pull and @legs == old @legs
+
+  found = candidate else return
+  pull_force = F64(found.pull_weight) * @pull.to_floats().length()
+  for load in found.loads {
+    if load.weight == 0 { continue }
+    share = F64(load.weight) * load.offset.to_floats().length() / pull_force
+    @share_totals[load.leg] += share
+    if share >= least_share { @is_taut[load.leg] = true }
+  }
+
+  @support_count += 1
+  proof blending_keeps_balance(@blend, found, @pull, @legs)
+  @blend = proof_only(blended(@blend, found))
+}

@@ -1,0 +1,115 @@
+import ./geometry { Vector }
+
+fn toward(x: Int, y: Int, z: Int) -> Offset { Vector { x, y, z } }
+
+const outward: Offset = Vector { x: 0, y: 0, z: 1000 }
+
+fn verdict(pull: Offset, legs: [Offset]) -> Text {
+  match judge(pull, legs) {
+    :taut(tensions) => {
+      shares = tensions.shares.map(share => share.to_fixed(4)).join(" ")
+      if tensions.is_unique { shares } else { "{shares}, or others" }
+    }
+    :idle_legs(idle) => "idle {idle}"
+    :unheld => "unheld"
+  }
+}
+
+test "one, two and three legs have one answer" {
+  expect verdict(outward, [toward(0, 0, -5)]) == "1.0000"
+  expect verdict(outward, [toward(0, 3, -4), toward(0, -4, -3)]) == "0.8000 0.6000"
+  expect verdict(outward, [toward(0, 4, -3), toward(1, -2, -2), toward(-1, -2, -2)])
+    == "0.7143 0.4286 0.4286"
+}
+
+test "four legs, or three in a plane, share the pull in many ways" {
+  pyramid = [toward(3, 0, -4), toward(-3, 0, -4), toward(0, 3, -4), toward(0, -3, -4)]
+  expect verdict(outward, pyramid) == "0.3125 0.3125 0.3125 0.3125, or others"
+  expect verdict(outward, [toward(0, 3, -4), toward(0, 0, -4), toward(0, -3, -4)])
+    == "0.1563 0.7500 0.1563, or others"
+}
+
+test "a fan of legs that rounding has bent is still flat" {
+  bend = each(-1, 0, 1)
+  fan = [toward(0, 3000, -4000), toward(bend, 0, -4000), toward(each(-1, 0, 1), -3000, -4000)]
+  expect judge(toward(each(-5, 0, 5), each(-200, 0, 1), 1000), fan) is :taut(_)
+}
+
+test "a leg with nothing to do is idle" {
+  expect verdict(outward, [toward(0, 0, -4), toward(0, 3, -4)]) == "idle [1]"
+  expect verdict(outward, [toward(3, 0, -4), toward(0, 3, -4), toward(-3, 0, -4), toward(1, 1, -4)])
+    == "idle [1, 3]"
+}
+
+test "a leg has to take a thousandth of the pull" {
+  legs = [toward(0, 0, -1), toward(0, -1, 0)]
+  expect verdict(toward(0, 999, 1_000_000), legs) == "idle [1]"
+  expect verdict(toward(0, 1001, 1_000_000), legs) == "1.0000 0.0010"
+}
+
+test "legs that could only pull against each other are idle" {
+  expect verdict(outward, [toward(0, 0, -1), toward(1, 0, 0), toward(-1, 0, 0)]) == "idle [1, 2]"
+}
+
+test "a pull that the legs can't reach is unheld" {
+  expect verdict(outward, []) == "unheld"
+  expect verdict(outward, [toward(0, 1, -4), toward(0, 3, -4)]) == "unheld"
+  expect verdict(outward, [toward(0, 1, 0), toward(0, -1, 0)]) == "unheld"
+}
+
+// A model that looks at movements and not at forces. A knot is loose if it can move so that some
+// cord goes slack or the flying line gains ground, while no cord stretches and the line loses none.
+// The cords have components of at most 1, so the movements that matter have components of at
+// most 2.
+fn is_loose(cords: [Offset]) -> Bool {
+  for x in -2..=2 {
+    for y in -2..=2 {
+      for z in -2..=2 {
+        gains = cords.map(cord => cord.x * x + cord.y * y + cord.z * z)
+        if gains.all(gain => gain >= 0) and gains.any(gain => gain > 0) { return true }
+      }
+    }
+  }
+
+  false
+}
+
+test "every small knot is accepted just if it isn't loose" {
+  pull = toward(each(-1..=1), each(-1..=1), each(0..=1))
+  if pull.is_zero() { return }
+  for choice in 1..(1 << 9) {
+    var legs = List<Offset>()
+    for cell in 0..9 {
+      if ((choice >> cell) & 1) == 1 { legs.push(toward(cell % 3 - 1, cell / 3 - 1, -1)) }
+    }
+
+    expect (judge(pull, legs) is :taut(_)) == not is_loose(legs + [pull])
+  }
+}
+
+type Across = Int where -1000 <= it <= 1000
+type Depth = Int where 100 <= it <= 1000
+type Weight = Int where 1 <= it <= 3
+data Pulling { x: Across, y: Across, depth: Depth, weight: Weight }
+
+test "a knot that's built to balance is accepted, with tensions that cancel the pull" (
+  first: Pulling,
+  others: [Pulling?; 6],
+) {
+  pulling = [first] + others.filter_map(other => other)
+  legs = pulling.map(leg => toward(leg.x, leg.y, -leg.depth))
+  pull = toward(
+    -pulling.sum(leg => leg.weight * leg.x),
+    -pulling.sum(leg => leg.weight * leg.y),
+    pulling.sum(leg => leg.weight * leg.depth),
+  )
+
+  :taut(tensions) = judge(pull, legs) else panic("the knot was refused")
+  var net = pull.to_floats().normalize_or_zero()
+  for index, share in tensions.shares {
+    expect share > 0.0
+    net = net + legs[index].to_floats().normalize_or_zero().scale(share)
+  }
+
+  expect net.length() <= 0.01
+}
