@@ -9,7 +9,7 @@ type Direction = Vec3<F64>
 
 pub data Drift {
   degrees: F64,            // from the pull to the nearest one that the legs could hold
-  heading: Text,           // the axis that the knot would mostly move along, such as "+y"
+  movement: Vec3<F64>,     // the direction that the knot would start to move in
   slack_legs: List<Size>,  // none if it would only swing on them
 }
 
@@ -27,11 +27,7 @@ pub fn predict(pull: Offset, legs: [Offset]) -> Drift {
     if leg.dot(movement) > 1.0 / F64(tolerance) { slack_legs.push(index) }
   }
 
-  Drift {
-    degrees: space.angle_between(needed, nearest).to_degrees(),
-    heading: heading(movement),
-    slack_legs,
-  }
+  Drift { degrees: space.angle_between(needed, nearest).to_degrees(), movement, slack_legs }
 }
 
 fn direction(offset: Offset) -> Direction {
@@ -65,8 +61,12 @@ fn between(a: Direction, b: Direction, needed: Direction) -> Direction? {
   (a.scale(a_weight) + b.scale(b_weight)).normalize()
 }
 
-fn heading(movement: Direction) -> Text {
-  axis = movement.dominant_axis()
-  sign = if movement.component(axis) < 0.0 { "-" } else { "+" }
-  "{sign}{["x", "y", "z"][axis]}"
+// Writes the direction as in (0, 0.6, -0.8).
+pub fn Drift.heading(self) -> Text {
+  parts = [@movement.x, @movement.y, @movement.z].map(part => {
+    rounded = (part * 100.0).round() / 100.0
+    if rounded == 0.0 { "0" } else { "{rounded}" }
+  })
+
+  "({parts.join(", ")})"
 }

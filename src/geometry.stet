@@ -64,3 +64,16 @@ pub fn volume(a: Offset, b: Offset, c: Offset) -> i128 { dot(a, cross(b, c)) }
 pub fn Vector.is_zero(self) -> Bool { @x == 0 and @y == 0 and @z == 0 }
 
 pub fn Vector.to_floats(self) -> Vec3<F64> { vectors.vec3(F64(@x), F64(@y), F64(@z)) }
+
+// Returns the direction from the tow knot to the flyer, for an angle from the nose in degrees.
+pub fn line_direction(degrees: F64) -> Offset {
+  require 0.0 < degrees < 180.0
+
+  radians = degrees.to_radians()
+  Vector { x: 0, y: to_coordinate(radians.cos()), z: to_coordinate(radians.sin()) }
+}
+
+fn to_coordinate(fraction: F64) -> Coordinate {
+  (fraction * F64(max_coordinate)).round().to_int(-max_coordinate, max_coordinate)
+    else panic("a sine or cosine is between -1 and 1")
+}

@@ -18,3 +18,9 @@ test "a distance is the same from either end, and in the mirror" (a: Point, b: P
   expect a.distance_to(b) == b.distance_to(a)
   expect a.distance_to(b) == a.mirrored().distance_to(b.mirrored())
 }
+
+test "the line leans toward the nose at less than 90 degrees" {
+  expect line_direction(60.0) == Vector { x: 0, y: 50_000_000, z: 86_602_540 }
+  expect line_direction(90.0) == Vector { x: 0, y: 0, z: 100_000_000 }
+  expect line_direction(135.0) == Vector { x: 0, y: -70_710_678, z: 70_710_678 }
+}

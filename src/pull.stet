@@ -1,0 +1,85 @@
+// Follows the flying line's pull through every knot to the kite.
+import ./balance { can_all_be_taut, can_be_taut }
+import ./branching { Fork }
+import ./drift { Drift }
+import ./geometry { Offset }
+import ./layout { Layout }
+import ./statements { Angle }
+
+pub data Tension {
+  share: F64,       // as a multiple of the flying line's
+  is_unique: Bool,  // If not, this is one of many ways to share the pull.
+}
+
+// Legs are given by their positions among the fork's branches.
+pub type Reason = dead_end | idle_legs(List<Size>) | drifts(Drift)
+
+pub data Fault { fork: Fork, reason: Reason }
+pub data Unbalanced { faults: List<Fault> }
+
+// Returns the tension in each of the layout's legs, or fails with all the knots that can't balance.
+// The direction of the pull on a knot depends only on positions, so one fault doesn't hide another.
+pub fn follow(layout: Layout, forks: [Fork]) -> List<Tension> {
+  claim if succeeds {
+    every fork in forks { is_taut(fork, layout.angle) }
+  }
+
+  var tensions = List<Tension?>.filled(layout.legs.size, none), faults = List<Fault>()
+  for at, fork in forks {
+    invariant if faults.is_empty() {
+      every i in 0..at { is_taut(forks[i], layout.angle) }
+    }
+
+    match judge(fork, layout.angle) {
+      :taut(here) => if faults.is_empty() { pass_on(edit tensions, fork, here) }
+      :slack(reason) => faults.push(Fault { fork, reason })
+    }
+  }
+
+  if not faults.is_empty() { fail Unbalanced { faults } }
+  tensions.map(tension => tension else panic("every leg branches from a knot"))
+}
+
+pub spec fn is_taut(fork: Fork, angle: Angle) -> Bool {
+  (pull, legs) = (pull_on(fork, angle), leg_offsets(fork))
+  can_all_be_taut(pull, legs) and every leg in 0..legs.size { can_be_taut(leg, pull, legs) }
+}
+
+type Verdict = taut(balance.Tensions) | slack(Reason)
+
+fn judge(fork: Fork, angle: Angle) -> Verdict {
+  claim if result is :taut(_) { is_taut(fork, angle) }
+
+  if fork.branches.is_empty() { return :slack(:dead_end) }
+  (pull, legs) = (pull_on(fork, angle), leg_offsets(fork))
+  match balance.judge(pull, legs) {
+    :taut(tensions) => :taut(tensions)
+    :idle_legs(idle) => :slack(:idle_legs(idle))
+    :unheld => :slack(:drifts(drift.predict(pull, legs)))
+  }
+}
+
+pub fn pull_on(fork: Fork, angle: Angle) -> Offset {
+  stem = fork.stem else return geometry.line_direction(angle)
+  fork.knot.position.offset_to(stem.far_end.position)
+}
+
+pub fn leg_offsets(fork: Fork) -> List<Offset> {
+  fork.branches.map(branch => fork.knot.position.offset_to(branch.far_end.position))
+}
+
+// Shares the tension in the fork's stem among its branches.
+fn pass_on(edit tensions: List<Tension?>, fork: Fork, here: balance.Tensions) {
+  incoming = if fork.stem is some(stem) {
+    tensions[stem.leg] else panic("a fork comes after the one that pulls on it")
+  } else {
+    Tension { share: 1.0, is_unique: true }
+  }
+
+  for index, branch in fork.branches {
+    tensions[branch.leg] = Tension {
+      share: incoming.share * here.shares[index],
+      is_unique: incoming.is_unique and here.is_unique,
+    }
+  }
+}
