@@ -1,0 +1,78 @@
+// Words the cutting list, and the reasons for refusing one.
+import unicode { Align }
+import ./cutting { Cut }
+import ./layout { End, Layout, Leg }
+import ./pull { Fault, Tension }
+import ./statements { Mistake }
+
+// `cuts` and `tensions` are in the same order as the layout's legs.
+pub fn cutting_list(layout: Layout, cuts: [Cut], tensions: [Tension]) -> Text {
+  require cuts.size == layout.legs.size and tensions.size == layout.legs.size
+
+  var rows: List<List<Text>> = [["From", "To", "Cut", "Span", "First end", "Second end", "Pull"]]
+  for index, leg in layout.legs { rows.push(row(leg, cuts[index], tensions[index])) }
+  alignments: List<Align> = [:left, :left, :right, :right, :left, :left, :right]
+
+  var text = "Cutting list for a flying angle of {layout.angle} degrees, in mm\n\n"
+  text += unicode.format_table(rows, alignments)
+  text += "\n{cuts.size.with_noun("leg", "legs")}, {cuts.sum(cut => cut.length)} mm of cord in all\n"
+  if tensions.any(tension => not tension.is_unique) {
+    text += "~ is one of many ways to share the pull. Small errors in length will change it.\n"
+  }
+
+  text
+}
+
+fn row(leg: Leg, cut: Cut, tension: Tension) -> List<Text> {
+  [
+    leg.first.place.name,
+    leg.second.place.name,
+    cut.length.text(),
+    cut.span.text(),
+    allowance(leg.first),
+    allowance(leg.second),
+    percentage(tension),
+  ]
+}
+
+fn allowance(end: End) -> Text { "+{end.tie.allowance} {end.tie.name}" }
+
+fn percentage(tension: Tension) -> Text {
+  // Mirror images can differ in a float's last bits, which mustn't round them in opposite ways.
+  percent = (tension.share * 1e9).round() / 1e7
+  "{if tension.is_unique { "" } else { "~" }}{tenths(percent)}%"
+}
+
+// Writes a positive number, which is never shown as zero.
+fn tenths(number: F64) -> Text {
+  if number < 0.1 { "<0.1" } else { number.to_fixed(1) }
+}
+
+pub fn mistake(found: Mistake) -> Text {
+  if found.line is some(line) { "line {line}: {found.message}" } else { found.message }
+}
+
+pub fn fault(found: Fault) -> Text {
+  why = match found.reason {
+    :dead_end => "no leg leads on from it toward the kite"
+    :idle_legs(idle) => "its other legs take all the pull, so {legs_to(found, idle)} would be slack"
+    :drifts(drift) => {
+      effect = if drift.slack_legs.is_empty() {
+        "swing toward {drift.heading()}"
+      } else {
+        "move toward {drift.heading()}, and {legs_to(found, drift.slack_legs)} would go slack"
+      }
+
+      "the pull is {tenths(drift.degrees)} degrees outside what its legs can hold, so it would {effect}"
+    }
+  }
+
+  "knot {found.fork.knot.name} fails: {why}"
+}
+
+fn legs_to(found: Fault, branches: [Size]) -> Text {
+  names = branches.map(index => found.fork.branches[index].far_end.name)
+  last = names.last() else panic("a fault names at least one leg")
+  if names.size == 1 { return "the leg to {last}" }
+  "the legs to {names[..names.size - 1].join(", ")} and {last}"
+}
