@@ -19,13 +19,15 @@ data Given<T> { value: T, line: Int }
 type Draft {
   angle: Given<Angle>? = none,
   tow_knot: Given<Text>? = none,
+  mirror_line: Int? = none,
   ties: Map<Text, Given<Tie>> = Map(),
   places: Map<Text, Given<Place>> = Map(),
   legs: List<Given<(NamedEnd, NamedEnd)>> = [],
 }
 
 pub fn parse(text: Str) -> Layout {
-  draft = Draft.parse(text)
+  var draft = Draft.parse(text)
+  if draft.mirror_line is not none { draft.add_mirrored_places() }
   angle = draft.angle else fail missing("the flying angle", "angle 75")
   tow_name = draft.tow_knot else fail missing("where the flying line is tied", "line tow")
   tow_knot = draft.place(tow_name.value, tow_name.line)
@@ -34,8 +36,20 @@ pub fn parse(text: Str) -> Layout {
     fail Mistake { line: tow_name.line, message }
   }
 
+  if draft.mirror_line is not none and tow_knot.position.x != 0 {
+    fail Mistake {
+      line: tow_name.line,
+      message: "with \"mirror\", the flying line has to be tied at x = 0",
+    }
+  }
+
   var legs = List<Leg>()
-  for leg in draft.legs { legs.push(draft.leg(leg.value.0, leg.value.1, leg.line)) }
+  for written in draft.legs {
+    leg = draft.leg(written.value.0, written.value.1, written.line)
+    legs.push(leg)
+    if draft.mirror_line is not none and leg.image() is some(image) { legs.push(image) }
+  }
+
   check_no_leg_is_repeated(legs)
   check_every_place_is_used(draft.places, legs)
   Layout { angle: angle.value, tow_knot, legs }
@@ -61,6 +75,10 @@ fn Draft.parse(text: Str) -> Draft {
         if draft.tow_knot is some(earlier) { fail repeated("the flying line", line, earlier.line) }
         draft.tow_knot = Given { value: name, line }
       }
+      :mirror => {
+        if draft.mirror_line is some(earlier) { fail repeated("\"mirror\"", line, earlier) }
+        draft.mirror_line = line
+      }
       :tie(tie) => draft.add_tie(tie, line)
       :place(place) => draft.add_place(place, line)
       :leg(first, second) => draft.legs.push(Given { value: (first, second), line })
@@ -84,6 +102,42 @@ fn Draft.add_place(edit self, place: Place, line: Int) {
   }
 
   @places[place.name] = Given { value: place, line }
+}
+
+// Points on the far side are refused, or a file that has both halves would get every leg twice.
+fn Draft.add_mirrored_places(edit self) {
+  for written in @places.values() {
+    place = written.value
+    if place.position.x < 0 {
+      message = "with \"mirror\", give only the half of the bridle where x is 0 or more"
+      fail Mistake { line: written.line, message }
+    }
+
+    if place.position.x > 0 { @add_place(place_image(place), written.line) }
+  }
+}
+
+// In a mirrored layout, `tip` has the image `tip'`, and a point on the spine is its own image.
+fn place_image(place: Place) -> Place {
+  if place.position.x == 0 { return place }
+  name = if place.position.x > 0 {
+    "{place.name}'"
+  } else {
+    place.name.strip_suffix("'") else panic("only an image is on the far side")
+  }
+
+  Place { name, role: place.role, position: place.position.mirrored() }
+}
+
+// Returns none if the leg is its own mirror image.
+fn Leg.image(self) -> Leg? {
+  (first, second) = (place_image(@first.place), place_image(@second.place))
+  if first == @second.place or (first == @first.place and second == @second.place) { return none }
+  Leg {
+    first: End { ..@first, place: first },
+    second: End { ..@second, place: second },
+    line: @line,
+  }
 }
 
 fn Draft.place(self, name: Str, line: Int) -> Place {

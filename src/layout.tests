@@ -69,3 +69,36 @@ test "every point needs a leg, but an allowance can be unused" {
   expect complaint_with("attach tip 300 0 0") == "10: no leg is tied to tip"
   expect complaint_with("allowance hitch 30") == "accepted"
 }
+
+// The legs that `extra_lines` add to a mirrored layout, with the x of each end.
+fn mirrored_legs(extra_lines: Str) -> List<Text> {
+  parse("{two_legs}\nmirror\n{extra_lines}").legs[2..].map(leg => {
+    [leg.first, leg.second]
+      .map(end => "{end.place.name}:{end.tie.name} {end.place.position.x}")
+      .join(" ")
+  })
+}
+
+test "mirror adds the image of each leg that's off the spine" {
+  expect mirrored_legs("") == []
+  expect mirrored_legs("attach tip 3 0 0\nleg tow:loop tip:bowline")
+    == ["tow:loop 0 tip:bowline 3000", "tow:loop 0 tip':bowline -3000"]
+}
+
+test "a leg can cross the spine to an image" {
+  expect mirrored_legs("attach tip 3 0 0\nknot k 1 0 9\nleg k:loop tip':bowline")
+    == ["k:loop 1000 tip':bowline -3000", "k':loop -1000 tip:bowline 3000"]
+  expect mirrored_legs("knot k 1 0 9\nleg k:loop k':loop") == ["k:loop 1000 k':loop -1000"]
+}
+
+test "mirror never doubles anything" {
+  expect complaint_with("mirror\nmirror") == "11: \"mirror\" is already given on line 10"
+  expect complaint_with("mirror\nattach tip -3 0 0")
+    == "11: with \"mirror\", give only the half of the bridle where x is 0 or more"
+  expect complaint_with("mirror\nattach tip' 0 0 0\nattach tip 3 0 0")
+    == "12: a point called tip' is already given on line 11"
+  expect complaint_with("mirror\nattach tip 3 0 0\nleg tow:loop tip:loop\nleg tow:loop tip':loop")
+    == "13: a leg between tow and tip' is already given on line 12"
+  expect complaint("{two_legs.replace("tow 0", "tow 1")}\nmirror")
+    == "4: with \"mirror\", the flying line has to be tied at x = 0"
+}

@@ -19,6 +19,7 @@ import ./statements { Mistake }
 //   knot NAME X Y Z            a point where cords meet
 //   line KNOT                  where the flying line is tied
 //   leg POINT:TIE POINT:TIE    a cord, and how each of its ends is tied
+//   mirror                     optional: add the mirror image of all that has x above 0
 //
 // x runs across the kite from its spine, y toward the nose, and z toward the flyer.
 data Options {

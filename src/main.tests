@@ -46,6 +46,18 @@ test "a bridle that balances gets its cutting list" with scenarios {
   })
 }
 
+test "half a bridle with mirror gets the same lengths as the whole" with scenarios {
+  half = two_levels.lines().filter(line => not line.contains("left")).join("\n")
+  with_tool(() => {
+    expect run_command("-", input: "{half}\nmirror").stdout.lines()[5..] == [
+      "right   fork  740.5  625.0  +75.5 bowline  +40.0 loop     50.0%",
+      "right'  fork  740.5  625.0  +75.5 bowline  +40.0 loop     50.0%",
+      "",
+      "4 legs, 2676.5 mm of cord in all",
+    ]
+  })
+}
+
 test "tensions that aren't unique are marked" with scenarios {
   with_tool(() => {
     input = "{two_levels}\nattach mid 0 0 0\nleg tow:loop mid:loop"

@@ -27,6 +27,7 @@ pub type Statement =
   | place(Place)
   | tow_knot(Text)
   | leg(NamedEnd, NamedEnd)
+  | mirror
 
 table Keyword | usage: Str {
   angle       | "angle DEGREES"
@@ -35,6 +36,7 @@ table Keyword | usage: Str {
   knot        | "knot NAME X Y Z"
   line        | "line KNOT"
   leg         | "leg POINT:TIE POINT:TIE"
+  mirror      | "mirror"
 }
 
 // What's wrong with a line, before its number is known.
@@ -70,6 +72,7 @@ fn parse_statement(first_word: Str, operands: [Str]) -> Statement {
     (:knot, [name, x, y, z]) => :place(parse_place(:knot, name, x, y, z))
     (:line, [name]) => :tow_knot(name)
     (:leg, [first, second]) => :leg(parse_end(first), parse_end(second))
+    (:mirror, []) => :mirror
     else => fail Unreadable { message: "expected \"{keyword.usage}\"" }
   }
 }
