@@ -6,12 +6,28 @@
   file. Several legs may share an attachment point.
 - **What if mirror-image legs are given different allowances?** They can't then both get their
   allowances and come out the same length, so the file is refused.
+- **Does a leg count as taut if only other legs could tension it?** A stay that pulls back against
+  the rest of a knot can balance on paper, but cut to its listed length it carries nothing. So it's
+  refused as slack: the flying line's pull has to reach every leg.
 
 ## Rules that must always hold
 1. I get a cutting list only if every knot can balance with every one of its legs pulling.
 2. If a knot can't, I'm told which knot and why, and no lengths are printed.
-3. A bridle that does balance isn't turned away.
+3. A knot where the line's pull can keep every leg taut isn't turned away.
 4. Every leg is on the list once, and its length is its span plus one allowance for each of its two
    ends.
 5. Mirror-image legs come out the same length.
 6. A mistake in my file is pointed out, and never guessed at or skipped.
+
+## Other rules
+- Legs are listed in the file's order, with each added mirror image after its original.
+- Every failing knot is reported, starting from the flying line. Only the first mistake in a file is,
+  and then no knots are judged.
+- These are mistakes in the file: anything that's given twice, a point with no leg, a leg of no length,
+  a leg with both ends on the kite, a knot that no cord joins to the flying line, a flying line that's
+  tied straight to the kite, and a colon in a point's name. An unused allowance isn't.
+- A knot with no leg leading on toward the kite is a failing knot.
+- Two legs are mirror images if their ends match exactly with x negated, whether or not the file says
+  `mirror`. Their ties may differ if the allowances add up the same.
+- With `mirror`, the flying line has to be tied at x = 0.
+- The flying line isn't on the list, and gets no allowance.

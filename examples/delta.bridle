@@ -1,4 +1,4 @@
-# A five-leg bridle. The nose leg and two side cords meet at the tow knot, and
+# A five-point bridle. The nose leg and two side cords meet at the tow knot, and
 # each side cord forks to two points on its wing. Lengths are in mm.
 angle 80
 line tow
