@@ -85,7 +85,6 @@ pub fn judge(pull: Offset, legs: [Offset]) -> Balance {
   }
 
   if not idle.is_empty() { return :idle_legs(idle) }
-  proof blend_is_example(tally.blend, pull, legs)
   :taut(Tensions {
     shares: tally.share_totals.map(total => total / F64(tally.support_count)),
     is_unique: tally.support_count == 1,

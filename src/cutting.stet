@@ -44,21 +44,9 @@ pub fn cut_legs(legs: [Leg]) -> List<Cut> {
     every j in 0..legs.size {
       if are_mirror_images(legs[i], legs[j]) { cuts[i].span == cuts[j].span }
     }
-  } by {
-    mirror_images_span_alike(legs[i], legs[j], cuts[i], cuts[j])
   }
 
   cuts
-}
-
-proof fn mirror_images_span_alike(a: Leg, b: Leg, a_cut: Cut, b_cut: Cut) {
-  require is_cut_for(a_cut, a) and is_cut_for(b_cut, b)
-  claim if are_mirror_images(a, b) { a_cut.span == b_cut.span }
-
-  prove if are_mirror_images(a, b) {
-    geometry.squared_distance(a.first.place.position, a.second.place.position)
-      == geometry.squared_distance(b.first.place.position, b.second.place.position)
-  }
 }
 
 fn cut_leg(leg: Leg) -> Cut {
@@ -127,11 +115,5 @@ fn check_mirror_images(legs: [Leg]) {
     every j in 0..legs.size {
       if are_mirror_images(legs[i], legs[j]) { allowances(legs[i]) == allowances(legs[j]) }
     }
-  } by {
-    spec k = leg_between[mirrored_ends(legs[i])]
-    prove allowances(legs[i]) == allowances(legs[k])
-    prove leg_between.has(mirrored_ends(legs[k]))
-    prove mirrored_ends(legs[k]) == mirrored_ends(legs[j])
-      or mirrored_ends(legs[k]) == (mirrored_ends(legs[j]).1, mirrored_ends(legs[j]).0)
   }
 }

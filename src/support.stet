@@ -103,10 +103,9 @@ pub fn by_two(pull: Offset, legs: [Offset], i: Size, j: Size) -> Support? {
 
   spec across = inner(exact(pull), exact(normal))
   spec rest = leftover(support, pull)
-  prove rest == scaled(across, exact(normal)) by {
-    leftover_of_two(exact(pull), exact(a), exact(b), exact(normal))
-  }
 
+  // What's left over is the part of the pull that lies along the normal.
+  prove rest == scaled(across, exact(normal))
   prove support.pull_weight == inner(exact(normal), exact(normal))
   prove support.pull_weight > 0 by { has_length(exact(normal)) }
   proof little_is_left_across_plane(exact(pull), exact(normal), rest, support.pull_weight)
@@ -130,7 +129,6 @@ pub fn by_one(pull: Offset, legs: [Offset], i: Size) -> Support? {
   support = Support { pull_weight: dot(a, a), loads: [Load { leg: i, offset: a, weight }] }
 
   spec rest = leftover(support, pull)
-  prove rest == across_line(exact(pull), exact(a))
   proof has_length(exact(a))
   proof little_is_left_across_line(exact(pull), exact(a), rest)
   prove every leg in legs { is_nearly_square(exact(leg), rest) }
@@ -148,8 +146,6 @@ fn is_unaffected(leg: Offset, pull: Offset, line: Offset) -> Bool {
   slackening = dot(leg_across, pull_across)
   lengths = dot(leg, leg) * dot(line, line)
   swing = dot(pull_across, pull_across)
-  prove lengths == inner(exact(leg), exact(leg)) * inner(exact(line), exact(line))
-  prove swing == inner(exact(pull_across), exact(pull_across))
   is_square = is_within_tolerance(slackening, lengths, swing)
   proof square_across_line(
     exact(pull),

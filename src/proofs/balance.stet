@@ -12,9 +12,6 @@ proof fn blending_keeps_balance(blend: Blend, found: Support, pull: Offset, legs
   spec a = net_force(blend, pull)
   spec b = support.leftover(found, pull)
   spec sum = net_force(blended(blend, found), pull)
-  prove sum.x == a.x + b.x
-  prove sum.y == a.y + b.y
-  prove sum.z == a.z + b.z
   triangle_inequality(
     a,
     b,
@@ -33,15 +30,10 @@ proof fn triangle_inequality(a: Force, b: Force, sum: Force, m: Int, n: Int, len
   require 10_000 * inner(b, b) <= n * n * length_squared
   claim 10_000 * inner(sum, sum) <= (m + n) * (m + n) * length_squared
 
-  prove inner(sum, sum) == inner(a, a) + 2 * inner(a, b) + inner(b, b)
-
-  if m == 0 {
-    support.has_length(a)
-    prove a == Force { x: 0, y: 0, z: 0 }
-  } else {
+  // The square of n*a - m*b isn't negative, which limits the dot product of a and b.
+  if m > 0 {
     spec gap = Force { x: n * a.x - m * b.x, y: n * a.y - m * b.y, z: n * a.z - m * b.z }
     support.has_length(gap)
-    prove inner(gap, gap) == n * n * inner(a, a) - 2 * m * n * inner(a, b) + m * m * inner(b, b)
     cross_term_is_small(inner(a, a), inner(a, b), inner(b, b), m, n, length_squared)
   }
 }
@@ -52,15 +44,4 @@ proof fn cross_term_is_small(aa: Int, ab: Int, bb: Int, m: Int, n: Int, length_s
   claim 10_000 * ab <= m * n * length_squared
 
   mul_monotonic(10_000 * aa, m * m * length_squared, n * n)
-  mul_monotonic(10_000 * bb, n * n * length_squared, m * m)
-  prove m * n > 0
-  if 10_000 * ab > m * n * length_squared {
-    mul_monotonic(m * n * length_squared + 1, 10_000 * ab, m * n)
-  }
-}
-
-proof fn blend_is_example(blend: Blend, pull: Offset, legs: [Offset]) {
-  require blend.pull_weight > 0 and cancels(blend, pull, legs)
-  require every leg in 0..legs.size { pulls_on(blend.loads, leg) }
-  claim can_all_be_taut(pull, legs)
 }

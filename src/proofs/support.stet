@@ -18,18 +18,6 @@ proof fn nothing_left_holds(support: Support, pull: Offset, legs: [Offset]) {
   require support.pull_weight > 0
   require support.loads.all(load => load.weight >= 0 and legs.get(load.leg) == load.offset)
   claim holds(support, pull, legs)
-
-  has_length(exact(pull))
-  mul_nonnegative(support.pull_weight * support.pull_weight, inner(exact(pull), exact(pull)))
-}
-
-// What two legs leave over is the part of the pull that lies along their normal.
-proof fn leftover_of_two(pull: Force, a: Force, b: Force, normal: Force) {
-  require normal == outer(a, b)
-  claim plus(
-    scaled(inner(normal, normal), pull),
-    plus(scaled(-inner(outer(pull, b), normal), a), scaled(-inner(outer(a, pull), normal), b)),
-  ) == scaled(inner(pull, normal), normal)
 }
 
 proof fn scaling_keeps_square(leg: Force, normal: Force, k: Int) {
@@ -39,7 +27,6 @@ proof fn scaling_keeps_square(leg: Force, normal: Force, k: Int) {
   spec across = inner(leg, normal)
   prove inner(leg, scaled(k, normal)) == k * across
   prove inner(scaled(k, normal), scaled(k, normal)) == k * k * inner(normal, normal)
-  mul_monotonic(10_000 * across * across, inner(leg, leg) * inner(normal, normal), k * k)
 }
 
 proof fn little_is_left_across_plane(pull: Force, normal: Force, rest: Force, weight: Int) {
@@ -48,7 +35,6 @@ proof fn little_is_left_across_plane(pull: Force, normal: Force, rest: Force, we
   claim 10_000 * inner(rest, rest) <= weight * weight * inner(pull, pull)
 
   spec across = inner(pull, normal)
-  has_length(normal)
   prove inner(rest, rest) == across * across * inner(normal, normal)
   mul_monotonic(
     10_000 * across * across,
@@ -68,9 +54,7 @@ proof fn little_is_left_across_line(pull: Force, a: Force, rest: Force) {
   claim 10_000 * inner(rest, rest) <= inner(a, a) * inner(a, a) * inner(pull, pull)
 
   spec across = inner(outer(pull, a), outer(pull, a))
-  has_length(a)
   prove inner(rest, rest) == across * inner(a, a)
-  mul_monotonic(10_000 * across, inner(pull, pull) * inner(a, a), inner(a, a))
 }
 
 proof fn measure_across_line(pull: Force, a: Force, leg: Force) {
@@ -96,9 +80,5 @@ proof fn square_across_line(
   require is_square == (10_000 * part * part <= lengths * swing)
   claim if is_square { is_nearly_square(leg, across_line(pull, a)) }
 
-  spec rest = across_line(pull, a)
   measure_across_line(pull, a, leg)
-  prove inner(leg, rest) == part
-  prove inner(rest, rest) == inner(a, a) * inner(pull_across, pull_across)
-  prove inner(leg, leg) * inner(rest, rest) == lengths * swing
 }
