@@ -65,9 +65,17 @@ pub fn Vector.is_zero(self) -> Bool { @x == 0 and @y == 0 and @z == 0 }
 
 pub fn Vector.to_floats(self) -> Vec3<F64> { vectors.vec3(F64(@x), F64(@y), F64(@z)) }
 
+// Whether `direction` is turned `degrees` from the nose toward the flyer, to eight decimal places.
+pub spec fn is_line_direction(direction: Vector, degrees: F64) -> Bool {
+  direction.x == 0
+    and (degrees.to_radians().cos() * 1e8).round().to_int() == direction.y
+    and (degrees.to_radians().sin() * 1e8).round().to_int() == direction.z
+}
+
 // Returns the direction from the tow knot to the flyer, for an angle from the nose in degrees.
 pub fn line_direction(degrees: F64) -> Offset {
   require 0.0 < degrees < 180.0
+  claim is_line_direction(result, degrees)
 
   radians = degrees.to_radians()
   Vector { x: 0, y: to_coordinate(radians.cos()), z: to_coordinate(radians.sin()) }

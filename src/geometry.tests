@@ -24,3 +24,17 @@ test "the line leans toward the nose at less than 90 degrees" {
   expect line_direction(90.0) == Vector { x: 0, y: 0, z: 100_000_000 }
   expect line_direction(135.0) == Vector { x: 0, y: -70_710_678, z: 70_710_678 }
 }
+
+// The proofs take sine and cosine on trust, so this goes back from the direction to the angle.
+test "the line's direction has the angle that was asked for" {
+  for tenths in 1..1800 {
+    degrees = F64(tenths) / 10.0
+    direction = line_direction(degrees)
+    expect (F64(direction.z).atan2(F64(direction.y)).to_degrees() - degrees).abs() < 1e-6
+  }
+}
+
+test "the line has a direction at the very ends of the angle's range" {
+  expect line_direction(1e-300) == Vector { x: 0, y: 100_000_000, z: 0 }
+  expect line_direction(179.99999999999997) == Vector { x: 0, y: -100_000_000, z: 0 }
+}

@@ -2,7 +2,7 @@
 import ./balance { can_all_be_taut, can_be_taut }
 import ./branching { Fork }
 import ./drift { Drift }
-import ./geometry { Offset }
+import ./geometry { Offset, Point, Vector, is_line_direction }
 import ./layout { Layout }
 import ./statements { Angle }
 
@@ -40,9 +40,25 @@ pub fn follow(layout: Layout, forks: [Fork]) -> List<Tension> {
   tensions.map(tension => tension else panic("every leg branches from a knot"))
 }
 
+// Whether the knot can balance with all its cords pulling. This works out their directions for
+// itself, so that a slip in `pull_on` or `leg_offsets` can't change the rule too.
 pub spec fn is_taut(fork: Fork, angle: Angle) -> Bool {
-  (pull, legs) = (pull_on(fork, angle), leg_offsets(fork))
-  can_all_be_taut(pull, legs) and every leg in 0..legs.size { can_be_taut(leg, pull, legs) }
+  legs = fork.branches.map(branch => along(fork.knot.position, branch.far_end.position))
+  any pull: Offset {
+    is_pull_on(pull, fork, angle)
+      and can_all_be_taut(pull, legs)
+      and every leg in 0..legs.size { can_be_taut(leg, pull, legs) }
+  }
+}
+
+// A cord pulls its knot toward its other end.
+spec fn along(knot: Point, far_end: Point) -> Offset {
+  Vector { x: far_end.x - knot.x, y: far_end.y - knot.y, z: far_end.z - knot.z }
+}
+
+spec fn is_pull_on(pull: Offset, fork: Fork, angle: Angle) -> Bool {
+  stem = fork.stem else return is_line_direction(pull, angle)
+  pull == along(fork.knot.position, stem.far_end.position)
 }
 
 type Verdict = taut(balance.Tensions) | slack(Reason)
@@ -59,12 +75,12 @@ fn judge(fork: Fork, angle: Angle) -> Verdict {
   }
 }
 
-pub fn pull_on(fork: Fork, angle: Angle) -> Offset {
+fn pull_on(fork: Fork, angle: Angle) -> Offset {
   stem = fork.stem else return geometry.line_direction(angle)
   fork.knot.position.offset_to(stem.far_end.position)
 }
 
-pub fn leg_offsets(fork: Fork) -> List<Offset> {
+fn leg_offsets(fork: Fork) -> List<Offset> {
   fork.branches.map(branch => fork.knot.position.offset_to(branch.far_end.position))
 }
 
