@@ -1,5 +1,5 @@
 // Works out how much cord to cut for each leg.
-import ./geometry { Millimetres, Point, is_distance }
+import ./geometry { Millimetres, Point, are_opposite, is_distance }
 import ./layout { Leg }
 import ./statements { Mistake }
 
@@ -13,8 +13,6 @@ pub spec fn is_cut_for(cut: Cut, leg: Leg) -> Bool {
   is_distance(cut.span, leg.first.place.position, leg.second.place.position)
     and cut.length == cut.span + leg.first.tie.allowance + leg.second.tie.allowance
 }
-
-spec fn are_opposite(a: Point, b: Point) -> Bool { a.x == -b.x and a.y == b.y and a.z == b.z }
 
 // It doesn't matter which end of a leg is written first.
 pub spec fn are_mirror_images(a: Leg, b: Leg) -> Bool {

@@ -26,6 +26,8 @@ pub type Offset = Vector
     and -max_offset <= it.y <= max_offset
     and -max_offset <= it.z <= max_offset
 
+pub spec fn are_opposite(a: Point, b: Point) -> Bool { a.x == -b.x and a.y == b.y and a.z == b.z }
+
 // Returns the point's mirror image, on the other side of the spine.
 pub fn Point.mirrored(self) -> Point { Point { ..self, x: -@x } }
 

@@ -1,4 +1,5 @@
 // Reads a bridle file, and looks up the names in it. Its lines can be in any order.
+import ./mirroring
 import ./statements { Angle, Mistake, NamedEnd, Place, Tie }
 
 pub data End { place: Place, tie: Tie }
@@ -45,10 +46,10 @@ pub fn parse(text: Str) -> Layout {
 
   var legs = List<Leg>()
   for written in draft.legs {
-    leg = draft.leg(written.value.0, written.value.1, written.line)
-    legs.push(leg)
-    if draft.mirror_line is not none and leg.image() is some(image) { legs.push(image) }
+    legs.push(draft.leg(written.value.0, written.value.1, written.line))
   }
+
+  if draft.mirror_line is not none { legs = mirroring.with_images(legs) }
 
   check_no_leg_is_repeated(legs)
   check_every_place_is_used(draft.places, legs)
@@ -113,30 +114,7 @@ fn Draft.add_mirrored_places(edit self) {
       fail Mistake { line: written.line, message }
     }
 
-    if place.position.x > 0 { @add_place(place_image(place), written.line) }
-  }
-}
-
-// In a mirrored layout, `tip` has the image `tip'`, and a point on the spine is its own image.
-fn place_image(place: Place) -> Place {
-  if place.position.x == 0 { return place }
-  name = if place.position.x > 0 {
-    "{place.name}'"
-  } else {
-    place.name.strip_suffix("'") else panic("only an image is on the far side")
-  }
-
-  Place { name, role: place.role, position: place.position.mirrored() }
-}
-
-// Returns none if the leg is its own mirror image.
-fn Leg.image(self) -> Leg? {
-  (first, second) = (place_image(@first.place), place_image(@second.place))
-  if first == @second.place or (first == @first.place and second == @second.place) { return none }
-  Leg {
-    first: End { ..@first, place: first },
-    second: End { ..@second, place: second },
-    line: @line,
+    if place.position.x > 0 { @add_place(mirroring.place_image(place), written.line) }
   }
 }
 

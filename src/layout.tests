@@ -91,6 +91,11 @@ test "a leg can cross the spine to an image" {
   expect mirrored_legs("knot k 1 0 9\nleg k:loop k':loop") == ["k:loop 1000 k':loop -1000"]
 }
 
+test "a leg that's written on the far side gets its image too" {
+  expect mirrored_legs("attach tip' 3 0 0\nleg tip'':bowline tow:loop")
+    == ["tip'':bowline -3000 tow:loop 0", "tip':bowline 3000 tow:loop 0"]
+}
+
 test "mirror never doubles anything" {
   expect complaint_with("mirror\nmirror") == "11: \"mirror\" is already given on line 10"
   expect complaint_with("mirror\nattach tip -3 0 0")
