@@ -1,5 +1,7 @@
 // Reads a bridle file, and looks up the names in it. Its lines can be in any order.
-import ./mirroring
+part proofs/layout
+
+import ./mirroring { is_place_image }
 import ./statements { Angle, Mistake, NamedEnd, Place, Tie }
 
 pub data End { place: Place, tie: Tie }
@@ -7,10 +9,51 @@ pub data End { place: Place, tie: Tie }
 // One piece of cord, and the line of the file that gives it.
 pub data Leg { first: End, second: End, line: Int }
 
-pub data Layout {
-  angle: Angle,
-  tow_knot: Place,  // The flying line is tied here.
-  legs: List<Leg>,
+pub type Layout {
+  pub readonly angle: Angle,
+  pub readonly tow_knot: Place,  // The flying line is tied here.
+  pub readonly legs: List<Leg>,
+}
+  claim @tow_knot.role == :knot and any leg in @legs { is_tied_to(leg, @tow_knot) }
+  claim every leg in @legs { can_be_pulled(leg) }
+  claim has_distinct_names(@legs)
+  claim has_no_repeats(@legs)
+
+pub spec fn is_tied_to(leg: Leg, place: Place) -> Bool {
+  leg.first.place == place or leg.second.place == place
+}
+
+// Whether the leg has a length, and a knot on at least one end.
+pub spec fn can_be_pulled(leg: Leg) -> Bool {
+  leg.first.place.position != leg.second.place.position
+    and (leg.first.place.role == :knot or leg.second.place.role == :knot)
+}
+
+// Whether each name stands for just one point.
+pub spec fn has_distinct_names(legs: [Leg]) -> Bool {
+  every a in legs {
+    every b in legs {
+      agree(a.first.place, b.first.place)
+        and agree(a.first.place, b.second.place)
+        and agree(a.second.place, b.second.place)
+    }
+  }
+}
+
+spec fn agree(a: Place, b: Place) -> Bool { a.name != b.name or a == b }
+
+// Whether no two legs join the same two points.
+pub spec fn has_no_repeats(legs: [Leg]) -> Bool {
+  every i in 0..legs.size {
+    every j in 0..i {
+      not joins(legs[j], legs[i].first.place.name, legs[i].second.place.name)
+    }
+  }
+}
+
+spec fn joins(leg: Leg, a: Str, b: Str) -> Bool {
+  (first, second) = (leg.first.place.name, leg.second.place.name)
+  (first == a and second == b) or (first == b and second == a)
 }
 
 // A value, and the line of the file that gives it.
@@ -25,6 +68,7 @@ type Draft {
   places: Map<Text, Given<Place>> = Map(),
   legs: List<Given<(NamedEnd, NamedEnd)>> = [],
 }
+  claim every name, place in @places { place.value.name == name }
 
 pub fn parse(text: Str) -> Layout {
   var draft = Draft.parse(text)
@@ -44,13 +88,9 @@ pub fn parse(text: Str) -> Layout {
     }
   }
 
-  var legs = List<Leg>()
-  for written in draft.legs {
-    legs.push(draft.leg(written.value.0, written.value.1, written.line))
-  }
-
+  var legs = draft.look_up_legs()
   if draft.mirror_line is not none { legs = mirroring.with_images(legs) }
-
+  prove every leg in legs { are_ends_listed(leg, draft.places) }
   check_no_leg_is_repeated(legs)
   check_every_place_is_used(draft.places, legs)
   Layout { angle: angle.value, tow_knot, legs }
@@ -107,7 +147,15 @@ fn Draft.add_place(edit self, place: Place, line: Int) {
 
 // Points on the far side are refused, or a file that has both halves would get every leg twice.
 fn Draft.add_mirrored_places(edit self) {
-  for written in @places.values() {
+  claim if succeeds { has_all_images(@places) }
+
+  half = @places.values()
+  for at, written in half {
+    invariant every given in half { is_listed(given.value, @places) }
+    invariant every _, given in @places {
+      has_image(given.value, @places) or any i in at..half.size { half[i].value == given.value }
+    }
+
     place = written.value
     if place.position.x < 0 {
       message = "with \"mirror\", give only the half of the bridle where x is 0 or more"
@@ -131,6 +179,8 @@ fn Draft.end(self, named: NamedEnd, line: Int) -> End {
 }
 
 fn Draft.leg(self, first: NamedEnd, second: NamedEnd, line: Int) -> Leg {
+  claim if succeeds { can_be_pulled(result) and are_ends_listed(result, @places) }
+
   leg = Leg { first: @end(first, line), second: @end(second, line), line }
   if leg.first.place.position == leg.second.place.position {
     fail Mistake { line, message: "both ends of this leg are in the same place" }
@@ -146,9 +196,25 @@ fn Draft.leg(self, first: NamedEnd, second: NamedEnd, line: Int) -> Leg {
   leg
 }
 
+fn Draft.look_up_legs(self) -> List<Leg> {
+  claim if succeeds {
+    every leg in result { can_be_pulled(leg) and are_ends_listed(leg, @places) }
+  }
+
+  @legs.map(written => @leg(written.value.0, written.value.1, written.line))
+}
+
 fn check_no_leg_is_repeated(legs: [Leg]) {
+  claim succeeds == has_no_repeats(legs)
+
   var lines = Map<(Text, Text), Int>()
-  for leg in legs {
+  for at, leg in legs {
+    invariant every a: Text, b: Text {
+      lines.has((a, b)) == any i in 0..at { joins(legs[i], a, b) }
+    }
+
+    invariant has_no_repeats(legs[..at])
+
     (first, second) = (leg.first.place.name, leg.second.place.name)
     if lines.get((first, second)) is some(earlier_line) {
       fail repeated("a leg between {first} and {second}", leg.line, earlier_line)
@@ -161,6 +227,12 @@ fn check_no_leg_is_repeated(legs: [Leg]) {
 
 // A point that nothing is tied to most likely means that a leg was left out.
 fn check_every_place_is_used(places: Map<Text, Given<Place>>, legs: [Leg]) {
+  claim succeeds == every name, _ in places {
+    any leg in legs {
+      leg.first.place.name == name or leg.second.place.name == name
+    }
+  }
+
   var used = Set<Text>()
   for leg in legs {
     used.add(leg.first.place.name)

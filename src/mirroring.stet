@@ -53,6 +53,9 @@ pub spec fn is_symmetric(legs: [Leg]) -> Bool {
 pub fn with_images(half: [Leg]) -> List<Leg> {
   claim is_completion(result, half)
   claim is_symmetric(result)
+  claim every leg in result {
+    any original in half { leg == original or is_leg_image(leg, original) }
+  }
 
   var whole = List<Leg>()
   for at, leg in half {
