@@ -60,3 +60,11 @@ test "in every small bridle that's accepted, each leg branches from exactly one 
   // There are n^(n-2) trees on n knots, and each knot but a may have a leg to the kite or not.
   expect accepted == 1 + 3 * 1 * 2 + 3 * 3 * 4 + 16 * 8
 }
+
+test "two knots in the same position each keep their own legs" {
+  text =
+    "angle 90\nline a\nallowance x 0\nknot a 0 0 9\nknot b 0 0 5\nknot c 0 0 5\nattach p 0 0 0\n"
+      + "leg a:x b:x\nleg a:x c:x\nleg p:x c:x\nleg b:x p:x"
+  expect find_forks(layout.parse(text)).map(fork => fork.branches.map(branch => branch.leg))
+    == [[0, 1], [3], [2]]
+}
