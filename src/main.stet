@@ -34,9 +34,24 @@ const exit_output_lost: u8 = 3
 
 type OutputLost { cause: io.Error }
 
+// The list is written in one place, so the claims there cover all that's printed but the help.
+claim never uses Stdout except [print_cutting_list, cli.read, cli.report]
+
 fn print_cutting_list(text: Str) {
-  // Nothing is printed until the knots have balanced and the lengths have been worked out.
-  claim before io.write_stdout(_) { pull.follow returned _ and cutting.cut_legs returned _ }
+  // What's written is the list for this text's bridle, and all of that bridle's knots balance.
+  claim before io.write_stdout(output) {
+    layout.parse(text) returns bridle
+      and pull.is_all_taut(bridle)
+      and any report.cutting_list(listed, cuts, _) returned list {
+        identical(listed, bridle)
+          and cutting.is_cutting_list(cuts, bridle.legs)
+          and output == list.bytes
+      }
+  }
+
+  claim io.write_stdout.calls.size <= 1
+  claim if succeeds { io.write_stdout returned _ }
+  claim never uses Stdout except [io.write_stdout]
 
   bridle = layout.parse(text)
   forks = branching.find_forks(bridle)
@@ -58,6 +73,9 @@ fn run(options: Options) {
 fn complain(message: Str) { io.print_error("bridle: {message}") }
 
 fn main() -> u8 {
+  // Asking for help aside, the exit code is 0 just when the list was written.
+  claim cli.read failed or (result == 0) == (io.write_stdout returned _)
+
   options = cli.read<Options>("bridle") catch e { return cli.report(e) }
   run(options) catch failure {
     match failure {

@@ -1,6 +1,6 @@
 // Follows the flying line's pull through every knot to the kite.
 import ./balance { can_all_be_taut, can_be_taut }
-import ./branching { Fork }
+import ./branching { Fork, are_forks_of }
 import ./drift { Drift }
 import ./geometry { Offset, Point, Vector, is_line_direction }
 import ./layout { Layout }
@@ -20,14 +20,20 @@ pub data Unbalanced { faults: List<Fault> }
 // Returns the tension in each of the layout's legs, or fails with all the knots that can't balance.
 // The direction of the pull on a knot depends only on positions, so one fault doesn't hide another.
 pub fn follow(layout: Layout, forks: [Fork]) -> List<Tension> {
-  claim if succeeds {
-    every fork in forks { is_taut(fork, layout.angle) }
+  proved require are_forks_of(forks, layout)
+  claim if succeeds { is_all_taut(layout) }
+
+  // Every knot that can't balance is among the faults.
+  claim if fails Unbalanced(unbalanced) {
+    not unbalanced.faults.is_empty() and every fork in forks {
+      is_taut(fork, layout.angle) or is_blamed(fork, unbalanced.faults)
+    }
   }
 
   var tensions = List<Tension?>.filled(layout.legs.size, none), faults = List<Fault>()
   for at, fork in forks {
-    invariant if faults.is_empty() {
-      every i in 0..at { is_taut(forks[i], layout.angle) }
+    invariant every i in 0..at {
+      is_taut(forks[i], layout.angle) or is_blamed(forks[i], faults)
     }
 
     match judge(fork, layout.angle) {
@@ -38,6 +44,17 @@ pub fn follow(layout: Layout, forks: [Fork]) -> List<Tension> {
 
   if not faults.is_empty() { fail Unbalanced { faults } }
   tensions.map(tension => tension else panic("every leg branches from a knot"))
+}
+
+// Whether every knot in the layout can balance, with all the cords that are tied to it pulling.
+pub spec fn is_all_taut(layout: Layout) -> Bool {
+  any forks: List<Fork> {
+    are_forks_of(forks, layout) and every fork in forks { is_taut(fork, layout.angle) }
+  }
+}
+
+pub spec fn is_blamed(fork: Fork, faults: [Fault]) -> Bool {
+  any fault in faults { fault.fork == fork }
 }
 
 // Whether the knot can balance with all its cords pulling. This works out their directions for

@@ -42,3 +42,8 @@ expect_text err 'the leg to nose would go slack'
 
 expect_exit 2 "$PROGRAM" missing
 expect_text err 'no such file or folder'
+
+if [ -w /dev/full ]; then
+  expect_exit 3 sh -c '"$PROGRAM" kite > /dev/full'
+  expect_text err 'the cutting list is incomplete'
+fi
