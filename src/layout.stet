@@ -2,7 +2,8 @@
 part proofs/layout
 
 import ./mirroring { is_place_image }
-import ./statements { Angle, Mistake, NamedEnd, Place, Tie }
+import ./reading { has_nothing_twice, is_reading_of }
+import ./statements { Angle, Mistake, NamedEnd, Place, Statement, Tie }
 
 pub data End { place: Place, tie: Tie }
 
@@ -71,7 +72,12 @@ type Draft {
   claim every name, place in @places { place.value.name == name }
 
 pub fn parse(text: Str) -> Layout {
-  var draft = Draft.parse(text)
+  claim if succeeds {
+    statements.parse(text) returns file and is_reading_of(result, file)
+  }
+
+  file = statements.parse(text)
+  var draft = Draft.of(file)
   if draft.mirror_line is not none { draft.add_mirrored_places() }
   angle = draft.angle else fail missing("the flying angle", "angle 75")
   tow_name = draft.tow_knot else fail missing("where the flying line is tied", "line tow")
@@ -89,10 +95,27 @@ pub fn parse(text: Str) -> Layout {
   }
 
   var legs = draft.look_up_legs()
+  spec written = legs
+  prove every _, place in draft.places {
+    reading.gives_place(file, place.value) or reading.gives_image(file, place.value)
+  }
+
+  prove reading.are_as_written(written, file)
   if draft.mirror_line is not none { legs = mirroring.with_images(legs) }
   prove every leg in legs { are_ends_listed(leg, draft.places) }
   check_no_leg_is_repeated(legs)
   check_every_place_is_used(draft.places, legs)
+  prove every entry in file {
+    if entry.1 is :place(place) { is_listed(place, draft.places) }
+  }
+
+  prove every entry in file {
+    if entry.1 is :place(place) {
+      any leg in legs { is_tied_to(leg, place) }
+    }
+  }
+
+  prove reading.says_mirror(file) == (draft.mirror_line is not none)
   Layout { angle: angle.value, tow_knot, legs }
 }
 
@@ -104,9 +127,13 @@ fn repeated(what: Str, line: Int, earlier_line: Int) -> Mistake {
   Mistake { line, message: "{what} is already given on line {earlier_line}" }
 }
 
-fn Draft.parse(text: Str) -> Draft {
+fn Draft.of(file: [(Int, Statement)]) -> Draft {
+  claim if succeeds { is_draft_of(result, file) and has_nothing_twice(file) }
+
   var draft = Draft {}
-  for (line, statement) in statements.parse(text) {
+  for at, (line, statement) in file {
+    invariant is_draft_of(draft, file[..at]) and has_nothing_twice(file[..at])
+
     match statement {
       :angle(angle) => {
         if draft.angle is some(earlier) { fail repeated("the angle", line, earlier.line) }
@@ -147,11 +174,16 @@ fn Draft.add_place(edit self, place: Place, line: Int) {
 
 // Points on the far side are refused, or a file that has both halves would get every leg twice.
 fn Draft.add_mirrored_places(edit self) {
-  claim if succeeds { has_all_images(@places) }
+  claim if succeeds {
+    has_all_images(@places) and adds_only_images(@places, old @places)
+  }
+
+  claim identical(self, Draft { ..old self, places: @places })
 
   half = @places.values()
   for at, written in half {
     invariant every given in half { is_listed(given.value, @places) }
+    invariant adds_only_images(@places, old @places)
     invariant every _, given in @places {
       has_image(given.value, @places) or any i in at..half.size { half[i].value == given.value }
     }
@@ -199,6 +231,11 @@ fn Draft.leg(self, first: NamedEnd, second: NamedEnd, line: Int) -> Leg {
 fn Draft.look_up_legs(self) -> List<Leg> {
   claim if succeeds {
     every leg in result { can_be_pulled(leg) and are_ends_listed(leg, @places) }
+  }
+
+  claim if succeeds {
+    result.size == @legs.size
+      and every i in 0..result.size { is_looked_up(result[i], @legs[i], self) }
   }
 
   @legs.map(written => @leg(written.value.0, written.value.1, written.line))

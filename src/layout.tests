@@ -107,3 +107,20 @@ test "mirror never doubles anything" {
   expect complaint("{two_legs.replace("tow 0", "tow 1")}\nmirror")
     == "4: with \"mirror\", the flying line has to be tied at x = 0"
 }
+
+test "no line can be left out or repeated without a complaint" {
+  lines = two_legs.lines()
+  at = each(0..lines.size)
+  expect complaint("{lines[..at].join("\n")}\n{lines[at + 1..].join("\n")}") != "accepted"
+  expect complaint_with(lines[at]).ends_with(" is already given on line {at + 1}")
+}
+
+test "no line can have a word too many or too few" {
+  lines = "{two_legs}\nmirror".lines().map(line => "{line}")
+  at = each(0..lines.size)
+  var changed = copy lines
+  changed[at] = if each(true, false) { "{lines[at]} 1" } else { lines[at].cut_last(' ').0 }
+  if changed != lines {
+    expect complaint(changed.join("\n")).starts_with("{at + 1}: expected ")
+  }
+}

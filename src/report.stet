@@ -5,17 +5,47 @@ import ./layout { End, Layout, Leg }
 import ./pull { Fault, Tension }
 import ./statements { Mistake }
 
+// Whether the cells give the leg's points, its two lengths, and each end's allowance and tie.
+pub spec fn is_row_for(cells: [Text], leg: Leg, cut: Cut) -> Bool {
+  cells.size == 7
+    and cells[0] == leg.first.place.name
+    and cells[1] == leg.second.place.name
+    and cells[2] == cut.length.text()
+    and cells[3] == cut.span.text()
+    and cells[4] == "+{leg.first.tie.allowance} {leg.first.tie.name}"
+    and cells[5] == "+{leg.second.tie.allowance} {leg.second.tie.name}"
+}
+
+// Whether the headings are followed by one row for each leg, in order.
+pub spec fn is_table_for(rows: [List<Text>], legs: [Leg], cuts: [Cut]) -> Bool {
+  cuts.size == legs.size
+    and rows.size == legs.size + 1
+    and rows[0] == ["From", "To", "Cut", "Span", "First end", "Second end", "Pull"]
+    and every i in 0..legs.size { is_row_for(rows[i + 1], legs[i], cuts[i]) }
+}
+
 // `cuts` and `tensions` are in the same order as the layout's legs.
 pub fn cutting_list(layout: Layout, cuts: [Cut], tensions: [Tension]) -> Text {
   require cuts.size == layout.legs.size and tensions.size == layout.legs.size
+  claim any unicode.format_table(rows, _) returned formatted {
+    is_table_for(rows, layout.legs, cuts)
+      and result.bytes == title(layout).bytes + formatted.bytes + summary(cuts, tensions).bytes
+  }
 
-  var rows: List<List<Text>> = [["From", "To", "Cut", "Span", "First end", "Second end", "Pull"]]
-  for index, leg in layout.legs { rows.push(row(leg, cuts[index], tensions[index])) }
   alignments: List<Align> = [:left, :left, :right, :right, :left, :left, :right]
+  var text = title(layout)
+  text += unicode.format_table(table_rows(layout.legs, cuts, tensions), alignments)
+  text += summary(cuts, tensions)
+  text
+}
 
-  var text = "Cutting list for a flying angle of {layout.angle} degrees, in mm\n\n"
-  text += unicode.format_table(rows, alignments)
-  text += "\n{cuts.size.with_noun("leg", "legs")}, {cuts.sum(cut => cut.length)} mm of cord in all\n"
+fn title(layout: Layout) -> Text {
+  "Cutting list for a flying angle of {layout.angle} degrees, in mm\n\n"
+}
+
+fn summary(cuts: [Cut], tensions: [Tension]) -> Text {
+  var text =
+    "\n{cuts.size.with_noun("leg", "legs")}, {cuts.sum(cut => cut.length)} mm of cord in all\n"
   if tensions.any(tension => not tension.is_unique) {
     text += "~ is one of many ways to share the pull. Small errors in length will change it.\n"
   }
@@ -23,7 +53,23 @@ pub fn cutting_list(layout: Layout, cuts: [Cut], tensions: [Tension]) -> Text {
   text
 }
 
+fn table_rows(legs: [Leg], cuts: [Cut], tensions: [Tension]) -> List<List<Text>> {
+  require cuts.size == legs.size and tensions.size == legs.size
+  claim is_table_for(result, legs, cuts)
+
+  var rows: List<List<Text>> = [["From", "To", "Cut", "Span", "First end", "Second end", "Pull"]]
+  for index, leg in legs {
+    invariant is_table_for(rows, legs[..index], cuts[..index])
+
+    rows.push(row(leg, cuts[index], tensions[index]))
+  }
+
+  rows
+}
+
 fn row(leg: Leg, cut: Cut, tension: Tension) -> List<Text> {
+  claim is_row_for(result, leg, cut)
+
   [
     leg.first.place.name,
     leg.second.place.name,

@@ -19,3 +19,58 @@ spec fn has_image(place: Place, places: Map<Text, Given<Place>>) -> Bool {
     if is_place_image(image, place) { is_listed(image, places) }
   }
 }
+
+spec fn is_draft_of(draft: Draft, file: [(Int, Statement)]) -> Bool {
+  (every entry in file { has_recorded(draft, entry.1) })
+    and (if draft.angle is some(given) {
+      any entry in file { entry.1 is :angle(angle) and identical(angle, given.value) }
+    })
+    and (if draft.tow_knot is some(given) {
+      any entry in file { entry.1 is :tow_knot(name) and name == given.value }
+    })
+    and (if draft.mirror_line is not none { reading.says_mirror(file) })
+    and (every name, tie in draft.ties {
+      tie.value.name == name and reading.gives_tie(file, tie.value)
+    })
+    and (every _, place in draft.places { reading.gives_place(file, place.value) })
+    and are_legs_of(draft.legs, reading.leg_entries(file))
+}
+
+spec fn has_recorded(draft: Draft, statement: Statement) -> Bool {
+  match statement {
+    :angle(_) => draft.angle is not none
+    :tow_knot(_) => draft.tow_knot is not none
+    :mirror => draft.mirror_line is not none
+    :tie(tie) => draft.ties.has(tie.name)
+    :place(place) => is_listed(place, draft.places)
+    :leg(_, _) => true
+  }
+}
+
+spec fn are_legs_of(legs: [Given<(NamedEnd, NamedEnd)>], entries: [(Int, Statement)]) -> Bool {
+  legs.size == entries.size and every i in 0..legs.size {
+    legs[i].line == entries[i].0
+      and entries[i].1 is :leg(first, second)
+      and legs[i].value == (first, second)
+  }
+}
+
+spec fn adds_only_images(whole: Map<Text, Given<Place>>, half: Map<Text, Given<Place>>) -> Bool {
+  (every _, given in half { is_listed(given.value, whole) }) and every _, given in whole {
+    is_listed(given.value, half)
+      or any _, original in half { is_place_image(given.value, original.value) }
+  }
+}
+
+spec fn is_looked_up(leg: Leg, written: Given<(NamedEnd, NamedEnd)>, draft: Draft) -> Bool {
+  leg.line == written.line
+    and is_end_for(leg.first, written.value.0, draft)
+    and is_end_for(leg.second, written.value.1, draft)
+}
+
+spec fn is_end_for(end: End, named: NamedEnd, draft: Draft) -> Bool {
+  draft.places.get(named.place) is some(place)
+    and place.value == end.place
+    and draft.ties.get(named.tie) is some(tie)
+    and tie.value == end.tie
+}

@@ -1,0 +1,82 @@
+// Says what it means for a layout to be the one that a file describes. Only claims use this.
+import ./layout { End, Layout, Leg, is_tied_to }
+import ./mirroring { is_completion, is_place_image }
+import ./statements { NamedEnd, Place, Statement, Tie }
+
+// Whether the layout has all that the file's statements give, and nothing else.
+pub spec fn is_reading_of(layout: Layout, file: [(Int, Statement)]) -> Bool {
+  has_nothing_twice(file)
+    and (any entry in file { entry.1 is :angle(angle) and identical(angle, layout.angle) })
+    and (any entry in file { entry.1 is :tow_knot(name) and name == layout.tow_knot.name })
+    and (every entry in file {
+      if entry.1 is :place(place) {
+        any leg in layout.legs { is_tied_to(leg, place) }
+      }
+    })
+    and any written: List<Leg> {
+      are_as_written(written, file)
+        and if says_mirror(file) {
+          is_completion(layout.legs, written)
+        } else {
+          layout.legs == written
+        }
+    }
+}
+
+// Whether there's one leg for each `leg` line, in order.
+pub spec fn are_as_written(legs: [Leg], file: [(Int, Statement)]) -> Bool {
+  entries = leg_entries(file)
+  legs.size == entries.size and every i in 0..legs.size {
+    legs[i].line == entries[i].0
+      and entries[i].1 is :leg(first, second)
+      and is_as_written(legs[i].first, first, file)
+      and is_as_written(legs[i].second, second, file)
+  }
+}
+
+pub spec fn leg_entries(file: [(Int, Statement)]) -> [(Int, Statement)] {
+  file.filter(entry => entry.1 is :leg(_, _))
+}
+
+// Whether the end has the point and the allowance that the file gives for its names.
+pub spec fn is_as_written(end: End, named: NamedEnd, file: [(Int, Statement)]) -> Bool {
+  end.place.name == named.place
+    and end.tie.name == named.tie
+    and gives_tie(file, end.tie)
+    and (gives_place(file, end.place) or gives_image(file, end.place))
+}
+
+pub spec fn gives_tie(file: [(Int, Statement)], tie: Tie) -> Bool {
+  any entry in file { entry.1 is :tie(given) and given == tie }
+}
+
+pub spec fn gives_place(file: [(Int, Statement)], place: Place) -> Bool {
+  any entry in file { entry.1 is :place(given) and given == place }
+}
+
+pub spec fn gives_image(file: [(Int, Statement)], image: Place) -> Bool {
+  says_mirror(file)
+    and any entry in file { entry.1 is :place(given) and is_place_image(image, given) }
+}
+
+pub spec fn says_mirror(file: [(Int, Statement)]) -> Bool {
+  any entry in file { entry.1 is :mirror }
+}
+
+// Whether no line could overrule another. A layout's own claims rule out a leg that's there twice.
+pub spec fn has_nothing_twice(file: [(Int, Statement)]) -> Bool {
+  every i in 0..file.size {
+    every j in 0..i { not give_the_same(file[j].1, file[i].1) }
+  }
+}
+
+pub spec fn give_the_same(a: Statement, b: Statement) -> Bool {
+  match a {
+    :angle(_) => b is :angle(_)
+    :tow_knot(_) => b is :tow_knot(_)
+    :mirror => b is :mirror
+    :tie(tie) => b is :tie(other) and other.name == tie.name
+    :place(place) => b is :place(other) and other.name == place.name
+    :leg(_, _) => false
+  }
+}

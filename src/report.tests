@@ -1,0 +1,24 @@
+import ./cutting
+import ./layout
+
+fn list_for(name: Str, tension: Tension) -> List<Text> {
+  bridle = layout.parse(
+    "angle 90\nline a\nallowance x 1.5\nknot a 0 0 9\nattach {name} 0 0 0\nleg a:x {name}:x"
+  )
+  cutting_list(bridle, cutting.cut_legs(bridle.legs), [tension]).lines().map(line => "{line}")
+}
+
+test "a taut leg's pull is never shown as zero" {
+  expect list_for("b", Tension { share: 0.0004, is_unique: true })[3].ends_with("  <0.1%")
+  expect list_for("b", Tension { share: 0.0, is_unique: false })[3].ends_with("  ~<0.1%")
+  expect list_for("b", Tension { share: 0.001, is_unique: true })[3].ends_with("  0.1%")
+}
+
+test "a name can't move the cursor over a length" {
+  expect list_for("b\u{1b}[9D", Tension { share: 1.0, is_unique: true })[2..] == [
+    "From  To      Cut  Span  First end  Second end    Pull",
+    "a     b\u{fffd}[9D  12.0   9.0  +1.5 x     +1.5 x      100.0%",
+    "",
+    "1 leg, 12.0 mm of cord in all",
+  ]
+}
