@@ -32,9 +32,21 @@ pub spec fn is_cutting_list(cuts: [Cut], legs: [Leg]) -> Bool {
     }
 }
 
+// Whether two legs are mirror images, but use different amounts of cord for their knots.
+pub spec fn has_uneven_images(legs: [Leg]) -> Bool {
+  any i in 0..legs.size {
+    any j in 0..legs.size {
+      are_mirror_images(legs[i], legs[j])
+        and legs[i].first.tie.allowance + legs[i].second.tie.allowance
+          != legs[j].first.tie.allowance + legs[j].second.tie.allowance
+    }
+  }
+}
+
 // Fails if two legs are mirror images, but their allowances would make them different lengths.
 pub fn cut_legs(legs: [Leg]) -> List<Cut> {
   claim if succeeds { is_cutting_list(result, legs) }
+  claim if fails { has_uneven_images(legs) }
 
   check_mirror_images(legs)
   cuts = legs.map(cut_leg)
@@ -90,6 +102,8 @@ fn check_mirror_images(legs: [Leg]) {
       }
     }
   }
+
+  claim if fails { has_uneven_images(legs) }
 
   leg_between = index_by_ends(legs)
   for at, leg in legs {
