@@ -1,8 +1,9 @@
-// Describes what would happen to a knot whose legs can't hold the pull. This only words the
-// explanation, and the balance module has already decided, so floats are good enough.
+// Describes what would happen to a knot whose legs can't hold the pull. The balance module has
+// already decided, so this only words the explanation. Its products are still worked out in whole
+// numbers, since for cords that are in line or in one plane, a float's would be just rounding
+// error.
 import vectors { Vec3 }
-import extra/space
-import ./geometry { Offset }
+import ./geometry { Offset, Vector, cross, dot }
 import ./support { tolerance }
 
 type Direction = Vec3<F64>
@@ -13,52 +14,57 @@ pub data Drift {
   slack_legs: List<Size>,  // none if it would only swing on them
 }
 
+// How far the pull is from what one or two legs could hold, and which way the rest of it points.
+data Miss { radians: F64, movement: Direction }
+
+// As the pull is outside what the legs can hold, the nearest that they can is along one leg or
+// between two.
 pub fn predict(pull: Offset, legs: [Offset]) -> Drift {
   require legs.size > 0
 
-  needed = direction(pull).scale(-1.0)
-  directions = legs.map(direction)
-  nearest = nearest_between(directions, needed)
-  taken_up = nearest.scale(max(nearest.dot(needed), 0.0))
-  movement = (taken_up - needed).normalize_or_zero()
-
-  var slack_legs = List<Size>()
-  for index, leg in directions {
-    if leg.dot(movement) > 1.0 / F64(tolerance) { slack_legs.push(index) }
-  }
-
-  Drift { degrees: space.angle_between(needed, nearest).to_degrees(), movement, slack_legs }
-}
-
-fn direction(offset: Offset) -> Direction {
-  offset.to_floats().normalize() else panic("a cord's ends are in different places")
-}
-
-// Returns the direction nearest to `needed` that the legs can pull in. As `needed` is outside their
-// spread, that's along one leg or between two.
-fn nearest_between(legs: [Direction], needed: Direction) -> Direction {
-  var nearest = legs[0]
+  var nearest = miss_by_one(pull, legs[0])
   for index, leg in legs {
-    nearest = nearer(nearest, leg, needed)
+    nearest = nearer(nearest, miss_by_one(pull, leg))
     for other in legs[..index] {
-      if between(leg, other, needed) is some(found) { nearest = nearer(nearest, found, needed) }
+      if miss_by_two(pull, leg, other) is some(miss) { nearest = nearer(nearest, miss) }
     }
   }
 
-  nearest
+  var slack_legs = List<Size>()
+  for index, leg in legs {
+    if direction(leg).dot(nearest.movement) > 1.0 / F64(tolerance) { slack_legs.push(index) }
+  }
+
+  Drift { degrees: nearest.radians.to_degrees(), movement: nearest.movement, slack_legs }
 }
 
-fn nearer(a: Direction, b: Direction, needed: Direction) -> Direction {
-  if (b - needed).length_squared() < (a - needed).length_squared() { b } else { a }
+fn direction(vector: Vector) -> Direction {
+  vector.to_floats().normalize() else panic("only a vector with some length has a direction")
 }
 
-// Returns the direction of `needed` within the plane of `a` and `b`, if that lies between them.
-fn between(a: Direction, b: Direction, needed: Direction) -> Direction? {
-  normal = a.cross(b)
-  a_weight = needed.cross(b).dot(normal)
-  b_weight = a.cross(needed).dot(normal)
-  if a_weight <= 0.0 or b_weight <= 0.0 { return none }
-  (a.scale(a_weight) + b.scale(b_weight)).normalize()
+fn nearer(a: Miss, b: Miss) -> Miss {
+  if b.radians < a.radians { b } else { a }
+}
+
+fn miss_by_one(pull: Offset, leg: Offset) -> Miss {
+  (along, axis) = (-dot(pull, leg), cross(leg, pull).to_floats())
+  movement = if along > 0 {
+    axis.cross(leg.to_floats()).normalize_or_zero()
+  } else {
+    direction(pull)
+  }
+
+  Miss { radians: axis.length().atan2(F64(along)), movement }
+}
+
+// Returns none unless the two legs can hold the part of the pull that's in their plane.
+fn miss_by_two(pull: Offset, a: Offset, b: Offset) -> Miss? {
+  normal = cross(a, b)
+  if dot(cross(pull, b), normal) >= 0 or dot(cross(a, pull), normal) >= 0 { return none }
+  across = F64(dot(pull, normal))
+  within = pull.to_floats().cross(normal.to_floats()).length()
+  movement = direction(normal).scale(if across < 0.0 { -1.0 } else { 1.0 })
+  Miss { radians: across.abs().atan2(within), movement }
 }
 
 // Writes the direction as in (0, 0.6, -0.8).

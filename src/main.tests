@@ -87,6 +87,16 @@ test "each failing knot is named with its reason, and there's no list" with scen
   })
 }
 
+test "a knot on a straight cord is told how far out the pull is" with scenarios {
+  input = "angle 90\nline k\nallowance x 0\nknot k 0 0 500\nattach a 140 -280 850\n"
+    + "attach b -100 200 250\nleg k:x a:x\nleg k:x b:x"
+  with_tool(() => {
+    expect run_command("-", input: input) == refusal(1, [
+      "knot k fails: the pull is 41.8 degrees outside what its legs can hold, so it would swing toward (-0.33, 0.67, 0.67)",
+    ])
+  })
+}
+
 test "several slack legs are listed together" with scenarios {
   with_tool(() => {
     input = "{two_levels}\nattach a 9 0 0\nattach b 99 0 0\nattach c 999 0 0\n"
