@@ -7,11 +7,8 @@
 part proofs/balance
 
 import ./geometry { Offset }
-import ./support { Force, Load, Support, exact, holds, inner }
-
-// A leg that can't take this much of its knot's pull is slack. Otherwise the last digit of a
-// coordinate could decide whether a leg with nothing to do is accepted.
-const least_share = 0.001
+import ./statics { takes_share }
+import ./support { Force, Load, Support, exact, gives_share, holds, inner }
 
 pub data Tensions {
   shares: List<F64>,  // each leg's tension, as a multiple of the pull on the knot
@@ -55,9 +52,10 @@ pub spec fn can_all_be_taut(pull: Offset, legs: [Offset]) -> Bool {
   }
 }
 
-// Whether this leg has tension in a balance that owes nothing to the tolerance along any leg.
+// Whether this leg takes at least 0.1% of the pull, in a balance that owes nothing to the tolerance
+// along any leg.
 pub spec fn can_be_taut(leg: Int, pull: Offset, legs: [Offset]) -> Bool {
-  any found: Support { holds(found, pull, legs) and pulls_on(found.loads, leg) }
+  any found: Support { holds(found, pull, legs) and gives_share(found, leg, pull) }
 }
 
 // `pull` and `legs` run from the knot to the far end of each cord.
@@ -67,12 +65,33 @@ pub fn judge(pull: Offset, legs: [Offset]) -> Balance {
     every leg in 0..legs.size { can_be_taut(leg, pull, legs) }
   }
 
+  // A leg that takes its share of an exact balance is never the reason for a refusal.
+  claim match result {
+    :taut(_) => true
+    :idle_legs(idle) => not idle.is_empty()
+      and every leg in idle { leg < legs.size and not takes_share(leg, pull, legs) }
+    :unheld => every leg in 0..legs.size { not takes_share(leg, pull, legs) }
+  }
+
   var tally = Tally.new(pull, legs)
   for i in 0..legs.size {
+    invariant has_tried(tally.is_taut, i, 0, 0, pull, legs)
+
     tally.add(support.by_one(pull, legs, i))
     for j in 0..i {
+      invariant has_tried(tally.is_taut, i, j, 0, pull, legs)
+      invariant if statics.takes_it_all(i, pull, legs) { tally.is_taut[i] }
+
       tally.add(support.by_two(pull, legs, i, j))
-      for k in 0..j { tally.add(support.by_three(pull, legs, i, j, k)) }
+      for k in 0..j {
+        invariant has_tried(tally.is_taut, i, j, k, pull, legs)
+        invariant if statics.takes_it_all(i, pull, legs) { tally.is_taut[i] }
+        invariant every leg in 0..legs.size {
+          if statics.takes_share_of_two(leg, i, j, pull, legs) { tally.is_taut[leg] }
+        }
+
+        tally.add(support.by_three(pull, legs, i, j, k))
+      }
     }
   }
 
@@ -80,6 +99,7 @@ pub fn judge(pull: Offset, legs: [Offset]) -> Balance {
   var idle = List<Size>()
   for leg, is_taut in tally.is_taut {
     invariant idle.is_empty() == tally.is_taut[..leg].all(each => each)
+    invariant every found in idle { found < legs.size and not tally.is_taut[found] }
 
     if not is_taut { idle.push(leg) }
   }
@@ -101,6 +121,7 @@ type Tally {
   blend: ProofOnly<Blend>,
 }
   claim @is_taut.size == @legs.size and @share_totals.size == @legs.size
+  claim @support_count > 0 or every is_taut in @is_taut { not is_taut }
   claim @blend.pull_weight >= @support_count >= 0 and cancels(@blend, @pull, @legs)
   claim every leg in 0..@legs.size {
     if @is_taut[leg] { pulls_on(@blend.loads, leg) }
@@ -123,14 +144,16 @@ fn Tally.new(pull: Offset, legs: [Offset]) -> Tally {
 fn Tally.add(edit self, candidate: Support?) {
   proved require if candidate is some(found) { holds(found, @pull, @legs) }
   claim @pull == old @pull and @legs == old @legs
+  claim every leg in 0..@legs.size {
+    @is_taut[leg] == ((old @is_taut)[leg] or gives_share(candidate, leg, @pull))
+  }
 
   found = candidate else return
   pull_force = F64(found.pull_weight) * @pull.to_floats().length()
   for load in found.loads {
     if load.weight == 0 { continue }
-    share = F64(load.weight) * load.offset.to_floats().length() / pull_force
-    @share_totals[load.leg] += share
-    if share >= least_share { @is_taut[load.leg] = true }
+    @share_totals[load.leg] += F64(load.weight) * load.offset.to_floats().length() / pull_force
+    if not @is_taut[load.leg] { @is_taut[load.leg] = found.pulls_enough(load, @pull) }
   }
 
   @support_count += 1

@@ -113,3 +113,35 @@ test "a knot that's built to balance is accepted, with tensions that cancel the 
 
   expect net.length() <= 0.01
 }
+
+type Unit = Int where -1 <= it <= 1
+data Cord { x: Unit, y: Unit, z: Unit }
+
+// Whether one movement would slacken every leg, so that none can be pulling against the others.
+fn all_lean_one_way(legs: [Offset]) -> Bool {
+  for x in -5..=5 {
+    for y in -5..=5 {
+      for z in -5..=5 {
+        if legs.all(leg => leg.x * x + leg.y * y + leg.z * z > 0) { return true }
+      }
+    }
+  }
+
+  false
+}
+
+test "with legs on any side, a knot is refused only if it's loose or has stays" (
+  line: Cord,
+  cords: [Cord; 6],
+) {
+  pull = toward(line.x, line.y, line.z)
+  if pull.is_zero() { return }
+  legs = cords.map(cord => toward(cord.x, cord.y, cord.z)).filter(leg => not leg.is_zero())
+  for count in 1..=legs.size {
+    if judge(pull, legs[..count]) is :taut(_) {
+      expect not is_loose(legs[..count] + [pull])
+    } else {
+      expect is_loose(legs[..count] + [pull]) or not all_lean_one_way(legs[..count])
+    }
+  }
+}

@@ -5,6 +5,7 @@ import ./drift { Drift }
 import ./geometry { Offset, Point, Vector, is_line_direction }
 import ./layout { Layout }
 import ./statements { Angle }
+import ./statics { takes_share }
 
 pub data Tension {
   share: F64,       // as a multiple of the flying line's
@@ -27,6 +28,13 @@ pub fn follow(layout: Layout, forks: [Fork]) -> List<Tension> {
   claim if fails Unbalanced(unbalanced) {
     not unbalanced.faults.is_empty() and every fork in forks {
       is_taut(fork, layout.angle) or is_blamed(fork, unbalanced.faults)
+    }
+  }
+
+  // A knot that certainly balances never is.
+  claim if fails Unbalanced(unbalanced) {
+    every fault in unbalanced.faults {
+      forks.has(fault.fork) and is_fair(fault.reason, fault.fork, layout.angle)
     }
   }
 
@@ -60,12 +68,32 @@ pub spec fn is_blamed(fork: Fork, faults: [Fault]) -> Bool {
 // Whether the knot can balance with all its cords pulling. This works out their directions for
 // itself, so that a slip in `pull_on` or `leg_offsets` can't change the rule too.
 pub spec fn is_taut(fork: Fork, angle: Angle) -> Bool {
-  legs = fork.branches.map(branch => along(fork.knot.position, branch.far_end.position))
+  legs = along_branches(fork)
   any pull: Offset {
     is_pull_on(pull, fork, angle)
       and can_all_be_taut(pull, legs)
       and every leg in 0..legs.size { can_be_taut(leg, pull, legs) }
   }
+}
+
+// Whether the legs that are given as the reason take no share of any exact balance.
+pub spec fn is_fair(reason: Reason, fork: Fork, angle: Angle) -> Bool {
+  legs = along_branches(fork)
+  match reason {
+    :dead_end => legs.is_empty()
+    :idle_legs(idle) => not idle.is_empty() and any pull: Offset {
+      is_pull_on(pull, fork, angle)
+        and every leg in idle { leg < legs.size and not takes_share(leg, pull, legs) }
+    }
+    :drifts(_) => not legs.is_empty() and any pull: Offset {
+      is_pull_on(pull, fork, angle)
+        and every leg in 0..legs.size { not takes_share(leg, pull, legs) }
+    }
+  }
+}
+
+spec fn along_branches(fork: Fork) -> [Offset] {
+  fork.branches.map(branch => along(fork.knot.position, branch.far_end.position))
 }
 
 // A cord pulls its knot toward its other end.
@@ -82,6 +110,7 @@ type Verdict = taut(balance.Tensions) | slack(Reason)
 
 fn judge(fork: Fork, angle: Angle) -> Verdict {
   claim if result is :taut(_) { is_taut(fork, angle) }
+  claim if result is :slack(reason) { is_fair(reason, fork, angle) }
 
   if fork.branches.is_empty() { return :slack(:dead_end) }
   (pull, legs) = (pull_on(fork, angle), leg_offsets(fork))

@@ -6,6 +6,7 @@ part proofs/support
 
 import big { Integer }
 import ./geometry { Offset, Vector, cross, dot, volume }
+import ./statics { Weights, is_enough }
 
 // Legs that lie in one plane or one line can't resist a pull across it, and a rounded position is
 // never quite in it. So a direction may be out by 1 part in this many, which is about 0.57 degrees.
@@ -25,6 +26,10 @@ pub spec data Force { x: Int, y: Int, z: Int }
 
 pub spec fn exact(v: Vector) -> Force { Force { x: v.x, y: v.y, z: v.z } }
 pub spec fn inner(a: Force, b: Force) -> Int { a.x * b.x + a.y * b.y + a.z * b.z }
+
+pub spec fn outer(a: Force, b: Force) -> Force {
+  Force { x: a.y * b.z - a.z * b.y, y: a.z * b.x - a.x * b.z, z: a.x * b.y - a.y * b.x }
+}
 
 // The sum of the forces on the knot.
 pub spec fn leftover(support: Support, pull: Offset) -> Force {
@@ -51,10 +56,20 @@ pub spec fn holds(support: Support, pull: Offset, legs: [Offset]) -> Bool {
     and every leg in legs { is_nearly_square(exact(leg), rest) }
 }
 
+// Whether there's a support, and it puts at least 0.1% of the pull on this leg.
+pub spec fn gives_share(support: Support?, leg: Int, pull: Offset) -> Bool {
+  support is some(found) and any load in found.loads {
+    load.leg == leg and is_enough(load.weight, load.offset, found.pull_weight, pull)
+  }
+}
+
 // Three legs that aren't in one plane balance a pull in exactly one way, given by Cramer's rule.
 pub fn by_three(pull: Offset, legs: [Offset], i: Size, j: Size, k: Size) -> Support? {
   require i < legs.size and j < legs.size and k < legs.size
   claim if result is some(found) { holds(found, pull, legs) }
+  claim every leg in 0..legs.size {
+    if statics.takes_share_of_three(leg, i, j, k, pull, legs) { gives_share(result, leg, pull) }
+  }
 
   (a, b, c) = (legs[i], legs[j], legs[k])
   spanned = volume(a, b, c)
@@ -63,6 +78,8 @@ pub fn by_three(pull: Offset, legs: [Offset], i: Size, j: Size, k: Size) -> Supp
   a_weight = -sign * volume(pull, b, c)
   b_weight = -sign * volume(a, pull, c)
   c_weight = -sign * volume(a, b, pull)
+  spec weights = Weights { pull: sign * spanned, a: a_weight, b: b_weight, c: c_weight }
+  proof three_find_the_balance(weights, sign, pull, a, b, c)
   if a_weight < 0 or b_weight < 0 or c_weight < 0 { return none }
   support = Support {
     pull_weight: sign * spanned,
@@ -82,12 +99,17 @@ pub fn by_three(pull: Offset, legs: [Offset], i: Size, j: Size, k: Size) -> Supp
 pub fn by_two(pull: Offset, legs: [Offset], i: Size, j: Size) -> Support? {
   require i < legs.size and j < legs.size
   claim if result is some(found) { holds(found, pull, legs) }
+  claim every leg in 0..legs.size {
+    if statics.takes_share_of_two(leg, i, j, pull, legs) { gives_share(result, leg, pull) }
+  }
 
   (a, b) = (legs[i], legs[j])
   normal = cross(a, b)
   if normal.is_zero() { return none }
   a_weight = -dot(cross(pull, b), normal)
   b_weight = -dot(cross(a, pull), normal)
+  spec weights = Weights { pull: dot(normal, normal), a: a_weight, b: b_weight, c: 0 }
+  proof two_find_the_balance(weights, pull, a, b)
   if a_weight < 0 or b_weight < 0 { return none }
   if not is_near_plane(pull, normal) or legs.any(leg => not is_near_plane(leg, normal)) {
     return none
@@ -121,9 +143,11 @@ pub fn by_two(pull: Offset, legs: [Offset], i: Size, j: Size) -> Support? {
 pub fn by_one(pull: Offset, legs: [Offset], i: Size) -> Support? {
   require i < legs.size
   claim if result is some(found) { holds(found, pull, legs) }
+  claim if statics.takes_it_all(i, pull, legs) { gives_share(result, i, pull) }
 
   a = legs[i]
   weight = -dot(pull, a)
+  proof one_takes_it_all(pull, a)
   if weight <= 0 { return none }
   if not is_near_line(pull, a) or legs.any(leg => not is_unaffected(leg, pull, a)) { return none }
   support = Support { pull_weight: dot(a, a), loads: [Load { leg: i, offset: a, weight }] }
@@ -136,16 +160,32 @@ pub fn by_one(pull: Offset, legs: [Offset], i: Size) -> Support? {
   support
 }
 
+// A leg that can't take 1 part in this many of its knot's pull is slack. Otherwise the last digit
+// of a coordinate could decide whether a leg with nothing to do is accepted.
+const least_share = 1000
+
+pub fn Support.pulls_enough(self, load: Load, pull: Offset) -> Bool {
+  claim result == is_enough(load.weight, load.offset, @pull_weight, pull)
+
+  in_leg = product(load.weight, load.weight).mul_int(Int(dot(load.offset, load.offset)))
+  in_pull = product(@pull_weight, @pull_weight).mul_int(Int(dot(pull, pull)))
+  load.weight > 0 and in_leg.mul_int(least_share * least_share).compare(in_pull) >= 0
+}
+
 // Whether the part of the pull that's across `line` would neither load `leg` nor make it slack.
 fn is_unaffected(leg: Offset, pull: Offset, line: Offset) -> Bool {
   claim if result {
     is_nearly_square(exact(leg), across_line(exact(pull), exact(line)))
   }
 
+  claim if statics.is_zero(outer(exact(pull), exact(line))) { result }
+
   (pull_across, leg_across) = (cross(line, pull), cross(line, leg))
   slackening = dot(leg_across, pull_across)
   lengths = dot(leg, leg) * dot(line, line)
   swing = dot(pull_across, pull_across)
+  prove if statics.is_zero(outer(exact(pull), exact(line))) { pull_across.is_zero() }
+  prove if pull_across.is_zero() { slackening == 0 and swing == 0 }
   is_square = is_within_tolerance(slackening, lengths, swing)
   proof square_across_line(
     exact(pull),

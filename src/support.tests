@@ -56,3 +56,12 @@ test "any offsets can be tried" (pull: Offset, a: Offset, b: Offset, c: Offset) 
   _ = by_two(pull, [a, b], 0, 1)
   _ = by_one(pull, [a], 0)
 }
+
+test "exactly a thousandth of the pull is enough" {
+  support = Support { pull_weight: 3000, loads: [] }
+  expect support.pulls_enough(Load { leg: 0, offset: toward(3, 0, -4), weight: 3 }, toward(0, 3, 4))
+  expect not support.pulls_enough(
+    Load { leg: 0, offset: toward(2, 2, -4), weight: 3 },
+    toward(0, 3, 4),
+  )
+}

@@ -45,3 +45,25 @@ proof fn cross_term_is_small(aa: Int, ab: Int, bb: Int, m: Int, n: Int, length_s
 
   mul_monotonic(10_000 * aa, m * m * length_squared, n * n)
 }
+
+// Whether the search has found each leg that takes a share in a support that comes before i, j, k.
+spec fn has_tried(is_taut: [Bool], i: Int, j: Int, k: Int, pull: Offset, legs: [Offset]) -> Bool {
+  every leg in 0..is_taut.size {
+    is_taut[leg]
+      or ((leg >= i or not statics.takes_it_all(leg, pull, legs))
+        and (every a in 0..legs.size {
+          every b in 0..a {
+            if a < i or (a == i and b < j) { not statics.takes_share_of_two(leg, a, b, pull, legs) }
+          }
+        })
+        and every a in 0..legs.size {
+          every b in 0..a {
+            every c in 0..b {
+              if a < i or (a == i and (b < j or (b == j and c < k))) {
+                not statics.takes_share_of_three(leg, a, b, c, pull, legs)
+              }
+            }
+          }
+        })
+  }
+}

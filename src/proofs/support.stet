@@ -1,10 +1,6 @@
 // The vector algebra behind the support module's claims.
 part of support
 
-spec fn outer(a: Force, b: Force) -> Force {
-  Force { x: a.y * b.z - a.z * b.y, y: a.z * b.x - a.x * b.z, z: a.x * b.y - a.y * b.x }
-}
-
 spec fn scaled(k: Int, a: Force) -> Force { Force { x: k * a.x, y: k * a.y, z: k * a.z } }
 spec fn plus(a: Force, b: Force) -> Force { Force { x: a.x + b.x, y: a.y + b.y, z: a.z + b.z } }
 
@@ -81,4 +77,135 @@ proof fn square_across_line(
   claim if is_square { is_nearly_square(leg, across_line(pull, a)) }
 
   measure_across_line(pull, a, leg)
+}
+
+// Cramer's rule: in any exact balance, each weight is in proportion to a volume.
+proof fn weights_follow_volumes(weights: Weights, pull: Offset, a: Offset, b: Offset, c: Offset) {
+  require statics.cancel_exactly(weights, pull, a, b, c)
+
+  claim weights.a * volume(a, b, c) == -weights.pull * volume(pull, b, c)
+  claim weights.b * volume(a, b, c) == -weights.pull * volume(a, pull, c)
+  claim weights.c * volume(a, b, c) == -weights.pull * volume(a, b, pull)
+}
+
+proof fn weights_follow_areas(weights: Weights, pull: Offset, a: Offset, b: Offset) {
+  require weights.c == 0 and statics.cancel_exactly(weights, pull, a, b, b)
+
+  spec (p, x, y) = (exact(pull), exact(a), exact(b))
+  spec normal = outer(x, y)
+  claim weights.a * inner(normal, normal) == -weights.pull * inner(outer(p, y), normal)
+  claim weights.b * inner(normal, normal) == -weights.pull * inner(outer(x, p), normal)
+  claim weights.pull * inner(p, normal) == 0
+}
+
+// A leg's share depends only on the ratio of its weight to the pull's.
+proof fn same_ratio(
+  weight: Int,
+  pull_weight: Int,
+  scaled_weight: Int,
+  scaled_pull_weight: Int,
+  leg: Offset,
+  pull: Offset,
+) {
+  require weight >= 0 and pull_weight > 0 and scaled_pull_weight > 0
+  require weight * scaled_pull_weight == pull_weight * scaled_weight
+  claim scaled_weight >= 0
+  claim if is_enough(weight, leg, pull_weight, pull) {
+    is_enough(scaled_weight, leg, scaled_pull_weight, pull)
+  }
+
+  spec (ll, pp) = (inner(exact(leg), exact(leg)), inner(exact(pull), exact(pull)))
+  if is_enough(weight, leg, pull_weight, pull) {
+    scaling_keeps_share(weight, pull_weight, scaled_weight, scaled_pull_weight, ll, pp)
+  }
+}
+
+proof fn scaling_keeps_share(w: Int, p: Int, v: Int, q: Int, ll: Int, pp: Int) {
+  require p > 0 and w * q == p * v and 1_000_000 * w * w * ll >= p * p * pp
+  claim 1_000_000 * v * v * ll >= q * q * pp
+
+  mul_monotonic(p * p * pp, 1_000_000 * w * w * ll, q * q)
+  prove 1_000_000 * w * w * ll * (q * q) == p * p * (1_000_000 * v * v * ll)
+  prove p * p * (1_000_000 * v * v * ll - q * q * pp) >= 0
+}
+
+// If any weights balance the pull, then so do the ones that by_three found, with the same shares.
+proof fn three_find_the_balance(
+  found: Weights,
+  sign: Int,
+  pull: Offset,
+  a: Offset,
+  b: Offset,
+  c: Offset,
+) {
+  require found.pull > 0 and found.pull == sign * volume(a, b, c)
+  require found.a == -sign * volume(pull, b, c)
+  require found.b == -sign * volume(a, pull, c)
+  require found.c == -sign * volume(a, b, pull)
+  claim every weights: Weights {
+    if statics.cancel_exactly(weights, pull, a, b, c) {
+      has_shares_of(found, weights, pull, a, b, c)
+    }
+  } by {
+    weights_follow_volumes(weights, pull, a, b, c)
+    prove weights.a * found.pull == weights.pull * found.a
+    prove weights.b * found.pull == weights.pull * found.b
+    prove weights.c * found.pull == weights.pull * found.c
+    same_ratio(weights.a, weights.pull, found.a, found.pull, a, pull)
+    same_ratio(weights.b, weights.pull, found.b, found.pull, b, pull)
+    same_ratio(weights.c, weights.pull, found.c, found.pull, c, pull)
+  }
+}
+
+proof fn two_find_the_balance(found: Weights, pull: Offset, a: Offset, b: Offset) {
+  spec normal = outer(exact(a), exact(b))
+
+  require not statics.is_zero(normal) and found.pull == inner(normal, normal) and found.c == 0
+  require found.a == -inner(outer(exact(pull), exact(b)), normal)
+  require found.b == -inner(outer(exact(a), exact(pull)), normal)
+
+  claim every weights: Weights {
+    if weights.c == 0 and statics.cancel_exactly(weights, pull, a, b, b) {
+      has_shares_of(found, weights, pull, a, b, b) and inner(exact(pull), normal) == 0
+    }
+  } by {
+    has_length(normal)
+    weights_follow_areas(weights, pull, a, b)
+    same_ratio(weights.a, weights.pull, found.a, found.pull, a, pull)
+    same_ratio(weights.b, weights.pull, found.b, found.pull, b, pull)
+  }
+
+  claim every v: Offset {
+    if inner(exact(v), normal) == 0 { is_nearly_square(exact(v), normal) }
+  } by {
+    has_length(normal)
+    has_length(exact(v))
+  }
+}
+
+spec fn has_shares_of(
+  found: Weights,
+  weights: Weights,
+  pull: Offset,
+  a: Offset,
+  b: Offset,
+  c: Offset,
+) -> Bool {
+  found.a >= 0
+    and found.b >= 0
+    and found.c >= 0
+    and (if is_enough(weights.a, a, weights.pull, pull) { is_enough(found.a, a, found.pull, pull) })
+    and (if is_enough(weights.b, b, weights.pull, pull) { is_enough(found.b, b, found.pull, pull) })
+    and if is_enough(weights.c, c, weights.pull, pull) { is_enough(found.c, c, found.pull, pull) }
+}
+
+proof fn one_takes_it_all(pull: Offset, a: Offset) {
+  spec (p, x) = (exact(pull), exact(a))
+  claim if statics.is_zero(outer(p, x)) and inner(p, x) < 0 {
+    is_enough(-inner(p, x), a, inner(x, x), pull)
+  }
+
+  prove inner(p, x) * inner(p, x) + inner(outer(p, x), outer(p, x)) == inner(p, p) * inner(x, x)
+  has_length(x)
+  has_length(p)
 }
