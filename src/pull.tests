@@ -1,3 +1,4 @@
+import vectors { Vec3 }
 import ./branching
 import ./layout
 
@@ -54,4 +55,62 @@ test "a knot far from the line is checked too" {
 test "every failing knot is reported" {
   expect outcome(two_levels.replace("angle 90", "angle 36").replace("left -375", "left 100"))
     == ["tow drifts (0, 0.6, -0.8)", "fork drifts (0.98, -0.12, 0.16)"]
+}
+
+type Lean = Int where 5 <= it <= 50
+data Sprout { parent: u8, x: Lean, y: Lean }
+
+// A point, and how far across and along the kite its leg has come. Every leg drops by 100 mm.
+data Tip { x: Int, y: Int, z: Int, dx: Int, dy: Int, is_knot: Bool = false }
+
+// Returns half of a bridle in which every knot balances. Each sprout gives a point two more legs,
+// which lean equally to either side of the cord that pulls on it.
+fn half_bridle(sprouts: [Sprout]) -> Text {
+  var tips: List<Tip> = [Tip { x: 500, y: 0, z: -100, dx: 500, dy: 0 }]
+  var text = "mirror\nangle 90\nline tow\nallowance x 0\nknot tow 0 0 0\nleg tow:x p0:x\n"
+  for sprout in sprouts {
+    parent = Int(sprout.parent) % tips.size
+    tips[parent].is_knot = true
+    for side in [-1, 1] {
+      from = tips[parent]
+      (dx, dy) = (from.dx + side * sprout.x, from.dy + side * sprout.y)
+      text += "leg p{tips.size}:x p{parent}:x\n"
+      tips.push(Tip { x: from.x + dx, y: from.y + dy, z: from.z - 100, dx, dy })
+    }
+  }
+
+  for index, tip in tips {
+    text += "{if tip.is_knot { "knot" } else { "attach" }} p{index} {tip.x} {tip.y} {tip.z}\n"
+  }
+
+  text
+}
+
+// This adds up the forces from the layout's legs, without looking at the forks.
+test "the tensions cancel at every knot, and match in mirror images" (sprouts: [Sprout?; 6]) {
+  bridle = layout.parse(half_bridle(sprouts.filter_map(sprout => sprout)))
+  tensions = follow(bridle, branching.find_forks(bridle))
+  var net = Map<Text, Vec3<F64>>.of_pairs([("tow", vectors.vec3(0.0, 0.0, 1.0))])
+  var incoming = Map<Text, F64>.of_pairs([("tow", 1.0)])
+  for index, leg in bridle.legs {
+    share = tensions[index].share
+    expect share > 0.0
+    if index % 2 == 1 {
+      expect (share - tensions[index - 1].share).abs() < 1e-9 * share
+    }
+
+    for (here, there) in [
+      (leg.first.place, leg.second.place),
+      (leg.second.place, leg.first.place),
+    ] {
+      if here.role == :attachment { continue }
+      force = here.position.offset_to(there.position).to_floats().normalize_or_zero().scale(share)
+      net[here.name] = (net.get(here.name) else vectors.vec3(0.0, 0.0, 0.0)) + force
+      if there.position.z > here.position.z { incoming[here.name] = share }
+    }
+  }
+
+  for name, force in net {
+    expect force.length() <= 0.01 * (incoming.get(name) else 0.0)
+  }
 }
