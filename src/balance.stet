@@ -85,7 +85,6 @@ pub fn judge(pull: Offset, legs: [Offset]) -> Balance {
       tally.add(support.by_two(pull, legs, i, j))
       for k in 0..j {
         invariant has_tried(tally.is_taut, i, j, k, pull, legs)
-        invariant if statics.takes_it_all(i, pull, legs) { tally.is_taut[i] }
         invariant every leg in 0..legs.size {
           if statics.takes_share_of_two(leg, i, j, pull, legs) { tally.is_taut[leg] }
         }
@@ -99,7 +98,6 @@ pub fn judge(pull: Offset, legs: [Offset]) -> Balance {
   var idle = List<Size>()
   for leg, is_taut in tally.is_taut {
     invariant idle.is_empty() == tally.is_taut[..leg].all(each => each)
-    invariant every found in idle { found < legs.size and not tally.is_taut[found] }
 
     if not is_taut { idle.push(leg) }
   }

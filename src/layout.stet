@@ -183,7 +183,6 @@ fn Draft.add_mirrored_places(edit self) {
   half = @places.values()
   for at, written in half {
     invariant every given in half { is_listed(given.value, @places) }
-    invariant adds_only_images(@places, old @places)
     invariant every _, given in @places {
       has_image(given.value, @places) or any i in at..half.size { half[i].value == given.value }
     }
@@ -249,8 +248,6 @@ fn check_no_leg_is_repeated(legs: [Leg]) {
     invariant every a: Text, b: Text {
       lines.has((a, b)) == any i in 0..at { joins(legs[i], a, b) }
     }
-
-    invariant has_no_repeats(legs[..at])
 
     (first, second) = (leg.first.place.name, leg.second.place.name)
     if lines.get((first, second)) is some(earlier_line) {

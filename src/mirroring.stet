@@ -59,8 +59,8 @@ pub fn with_images(half: [Leg]) -> List<Leg> {
 
   var whole = List<Leg>()
   for at, leg in half {
+    // The legs that are done have their images.
     invariant is_completion(whole, half[..at])
-    invariant is_symmetric(whole)
 
     whole.push(leg)
     if leg_image(leg) is some(image) { whole.push(image) }

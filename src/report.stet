@@ -58,11 +58,7 @@ fn table_rows(legs: [Leg], cuts: [Cut], tensions: [Tension]) -> List<List<Text>>
   claim is_table_for(result, legs, cuts)
 
   var rows: List<List<Text>> = [["From", "To", "Cut", "Span", "First end", "Second end", "Pull"]]
-  for index, leg in legs {
-    invariant is_table_for(rows, legs[..index], cuts[..index])
-
-    rows.push(row(leg, cuts[index], tensions[index]))
-  }
+  for index, leg in legs { rows.push(row(leg, cuts[index], tensions[index])) }
 
   rows
 }

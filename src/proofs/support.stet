@@ -113,20 +113,6 @@ proof fn same_ratio(
   claim if is_enough(weight, leg, pull_weight, pull) {
     is_enough(scaled_weight, leg, scaled_pull_weight, pull)
   }
-
-  spec (ll, pp) = (inner(exact(leg), exact(leg)), inner(exact(pull), exact(pull)))
-  if is_enough(weight, leg, pull_weight, pull) {
-    scaling_keeps_share(weight, pull_weight, scaled_weight, scaled_pull_weight, ll, pp)
-  }
-}
-
-proof fn scaling_keeps_share(w: Int, p: Int, v: Int, q: Int, ll: Int, pp: Int) {
-  require p > 0 and w * q == p * v and 1_000_000 * w * w * ll >= p * p * pp
-  claim 1_000_000 * v * v * ll >= q * q * pp
-
-  mul_monotonic(p * p * pp, 1_000_000 * w * w * ll, q * q)
-  prove 1_000_000 * w * w * ll * (q * q) == p * p * (1_000_000 * v * v * ll)
-  prove p * p * (1_000_000 * v * v * ll - q * q * pp) >= 0
 }
 
 // If any weights balance the pull, then so do the ones that by_three found, with the same shares.
@@ -148,9 +134,6 @@ proof fn three_find_the_balance(
     }
   } by {
     weights_follow_volumes(weights, pull, a, b, c)
-    prove weights.a * found.pull == weights.pull * found.a
-    prove weights.b * found.pull == weights.pull * found.b
-    prove weights.c * found.pull == weights.pull * found.c
     same_ratio(weights.a, weights.pull, found.a, found.pull, a, pull)
     same_ratio(weights.b, weights.pull, found.b, found.pull, b, pull)
     same_ratio(weights.c, weights.pull, found.c, found.pull, c, pull)
@@ -177,9 +160,6 @@ proof fn two_find_the_balance(found: Weights, pull: Offset, a: Offset, b: Offset
 
   claim every v: Offset {
     if inner(exact(v), normal) == 0 { is_nearly_square(exact(v), normal) }
-  } by {
-    has_length(normal)
-    has_length(exact(v))
   }
 }
 
@@ -206,6 +186,4 @@ proof fn one_takes_it_all(pull: Offset, a: Offset) {
   }
 
   prove inner(p, x) * inner(p, x) + inner(outer(p, x), outer(p, x)) == inner(p, p) * inner(x, x)
-  has_length(x)
-  has_length(p)
 }
