@@ -107,6 +107,16 @@ test "several slack legs are listed together" with scenarios {
   })
 }
 
+// The line draws the knot toward the raised tips, so their legs can't both be taut.
+test "a knot with stays that pull back against its other legs gets no list" with scenarios {
+  input = "angle 90\nline k\nmirror\nallowance x 10\nknot k 0 0 400\nattach spar 300 0 0\n"
+    + "attach tip 900 0 {each(400, 600)}\nleg k:x spar:x\nleg k:x tip:x"
+  with_tool(() => {
+    outcome = run_command("-", input: input)
+    expect outcome.exit_code == 1 and outcome.stdout == ""
+  })
+}
+
 test "input that can't be used exits with 2" with scenarios {
   with_tool(() => {
     expect run_command("nowhere") == refusal(2, ["\"nowhere\": no such file or folder"])
