@@ -130,7 +130,7 @@ fn all_lean_one_way(legs: [Offset]) -> Bool {
   false
 }
 
-test "with legs on any side, a knot is refused only if it's loose or has stays" (
+test "with legs on any side, a knot is refused just if it's loose or has stays" (
   line: Cord,
   cords: [Cord; 6],
 ) {
@@ -138,10 +138,31 @@ test "with legs on any side, a knot is refused only if it's loose or has stays" 
   if pull.is_zero() { return }
   legs = cords.map(cord => toward(cord.x, cord.y, cord.z)).filter(leg => not leg.is_zero())
   for count in 1..=legs.size {
-    if judge(pull, legs[..count]) is :taut(_) {
-      expect not is_loose(legs[..count] + [pull])
-    } else {
-      expect is_loose(legs[..count] + [pull]) or not all_lean_one_way(legs[..count])
-    }
+    some_legs = legs[..count]
+    expect (judge(pull, some_legs) is :taut(_))
+      == (not is_loose(some_legs + [pull]) and all_lean_one_way(some_legs))
   }
+}
+
+type Step = Int where -9 <= it <= 9
+data Spoke { y: Step, z: Step, bend: Unit }
+
+// A cord of a metre or more, which rounding may have moved out of the plane where x is 0.
+fn Spoke.offset(self) -> Offset { toward(@bend, @y * 1_000_000, @z * 1_000_000) }
+
+// The bends can make all the legs lean to one side, but the line doesn't pull that way.
+test "legs that surround a flat knot are refused, however rounding has bent them" (
+  line: Spoke,
+  first: Spoke,
+  second: Spoke,
+  bend: Unit,
+  others: [Spoke?; 3],
+) {
+  if first.y * second.z == first.z * second.y or (line.y == 0 and line.z == 0) { return }
+  (a, b) = (first.offset(), second.offset())
+  legs = others
+    .filter_map(other => other)
+    .filter(other => other.y != 0 or other.z != 0)
+    .map(other => other.offset())
+  expect judge(line.offset(), legs + [a, b, toward(bend, -a.y - b.y, -a.z - b.z)]) is not :taut(_)
 }
