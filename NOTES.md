@@ -8,7 +8,8 @@
   allowances and come out the same length, so the file is refused.
 - **Does a leg count as taut if only other legs could tension it?** A stay that pulls back against
   the rest of a knot can balance on paper, but cut to its listed length it carries nothing. So it's
-  refused as slack: the flying line's pull has to reach every leg.
+  refused: the flying line's pull has to be what tensions every leg. A maker who means to cut a stay
+  short gets no list.
 
 ## Rules that must always hold
 1. I get a cutting list only if every knot can balance with every one of its legs pulling.

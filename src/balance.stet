@@ -4,10 +4,13 @@
 // So this tries them all: a leg can be taut only if some support loads it, and if each leg can,
 // then the average of the supports keeps them all taut at once. That takes time in proportion to
 // the cube of the number of legs, but it favors no leg, so mirror images get the same tension.
+//
+// The line's pull has to be what tensions the legs, so a knot is also refused if it has a stay.
 part proofs/balance
 
 import ./geometry { Offset }
 import ./statics { takes_share }
+import ./stays { Stay, is_stay }
 import ./support { Force, Load, Support, exact, gives_share, holds, inner }
 
 pub data Tensions {
@@ -18,6 +21,7 @@ pub data Tensions {
 pub type Balance =
   | taut(Tensions)
   | idle_legs(List<Size>)  // The other legs take all of the pull.
+  | stayed(Stay)           // Some legs pull against each other.
   | unheld                 // No tensions balance the pull.
 
 // A weight for the pull, and any number of loads. The loads on one leg add up.
@@ -65,11 +69,13 @@ pub fn judge(pull: Offset, legs: [Offset]) -> Balance {
     every leg in 0..legs.size { can_be_taut(leg, pull, legs) }
   }
 
-  // A leg that takes its share of an exact balance is never the reason for a refusal.
+  // A leg that takes its share of an exact balance is never the reason for a refusal, unless the
+  // other legs could balance it by themselves.
   claim match result {
     :taut(_) => true
     :idle_legs(idle) => not idle.is_empty()
       and every leg in idle { leg < legs.size and not takes_share(leg, pull, legs) }
+    :stayed(stay) => is_stay(stay, legs)
     :unheld => every leg in 0..legs.size { not takes_share(leg, pull, legs) }
   }
 
@@ -103,6 +109,7 @@ pub fn judge(pull: Offset, legs: [Offset]) -> Balance {
   }
 
   if not idle.is_empty() { return :idle_legs(idle) }
+  if stays.find(pull, legs) is some(stay) { return :stayed(stay) }
   :taut(Tensions {
     shares: tally.share_totals.map(total => total / F64(tally.support_count)),
     is_unique: tally.support_count == 1,

@@ -11,6 +11,7 @@ fn verdict(pull: Offset, legs: [Offset]) -> Text {
       if tensions.is_unique { shares } else { "{shares}, or others" }
     }
     :idle_legs(idle) => "idle {idle}"
+    :stayed(stay) => "{stay.leg} against {stay.opponents()}"
     :unheld => "unheld"
   }
 }
@@ -49,6 +50,21 @@ test "a leg has to take a thousandth of the pull" {
 
 test "legs that could only pull against each other are idle" {
   expect verdict(outward, [toward(0, 0, -1), toward(1, 0, 0), toward(-1, 0, 0)]) == "idle [1, 2]"
+}
+
+test "a stay is refused even if it could help to hold the pull" {
+  spar = [toward(3, 0, -4), toward(-3, 0, -4)]
+  expect verdict(outward, spar + [toward(9, 0, 0), toward(-9, 0, 0)]) == "2 against [3]"
+  expect verdict(outward, spar + [toward(9, 0, 2), toward(-9, 0, 2)]) == "2 against [0, 3]"
+}
+
+test "a leg may lean toward the pull if the others can't balance it" {
+  expect verdict(outward, [toward(-3, 0, -4), toward(4, 0, 3)]) == "2.8571 2.1429"
+}
+
+test "a shallow tripod isn't taken for a flat knot with a stay" {
+  tripod = [toward(0, 2000, -1), toward(2000, -1000, -1), toward(-2000, -1000, -1)]
+  expect judge(toward(0, 1, 1), tripod) is :taut(_)
 }
 
 test "a pull that the legs can't reach is unheld" {

@@ -109,11 +109,13 @@ test "several slack legs are listed together" with scenarios {
 
 // The line draws the knot toward the raised tips, so their legs can't both be taut.
 test "a knot with stays that pull back against its other legs gets no list" with scenarios {
+  (height, opponents) = each((400, "leg to tip'"), (600, "legs to spar and tip'"))
   input = "angle 90\nline k\nmirror\nallowance x 10\nknot k 0 0 400\nattach spar 300 0 0\n"
-    + "attach tip 900 0 {each(400, 600)}\nleg k:x spar:x\nleg k:x tip:x"
+    + "attach tip 900 0 {height}\nleg k:x spar:x\nleg k:x tip:x"
   with_tool(() => {
-    outcome = run_command("-", input: input)
-    expect outcome.exit_code == 1 and outcome.stdout == ""
+    expect run_command("-", input: input) == refusal(1, [
+      "knot k fails: the leg to tip pulls back against the {opponents}, so the line can't keep them all taut",
+    ])
   })
 }
 

@@ -6,6 +6,7 @@ import ./geometry { Offset, Point, Vector, is_line_direction }
 import ./layout { Layout }
 import ./statements { Angle }
 import ./statics { takes_share }
+import ./stays { Stay, is_stay }
 
 pub data Tension {
   share: F64,       // as a multiple of the flying line's
@@ -13,7 +14,7 @@ pub data Tension {
 }
 
 // Legs are given by their positions among the fork's branches.
-pub type Reason = dead_end | idle_legs(List<Size>) | drifts(Drift)
+pub type Reason = dead_end | idle_legs(List<Size>) | stayed(Stay) | drifts(Drift)
 
 pub data Fault { fork: Fork, reason: Reason }
 pub data Unbalanced { faults: List<Fault> }
@@ -76,7 +77,8 @@ pub spec fn is_taut(fork: Fork, angle: Angle) -> Bool {
   }
 }
 
-// Whether the legs that are given as the reason take no share of any exact balance.
+// Whether the legs that are given as the reason take no share of any exact balance, or pull
+// against each other.
 pub spec fn is_fair(reason: Reason, fork: Fork, angle: Angle) -> Bool {
   legs = along_branches(fork)
   match reason {
@@ -85,6 +87,7 @@ pub spec fn is_fair(reason: Reason, fork: Fork, angle: Angle) -> Bool {
       is_pull_on(pull, fork, angle)
         and every leg in idle { leg < legs.size and not takes_share(leg, pull, legs) }
     }
+    :stayed(stay) => is_stay(stay, legs)
     :drifts(_) => not legs.is_empty() and any pull: Offset {
       is_pull_on(pull, fork, angle)
         and every leg in 0..legs.size { not takes_share(leg, pull, legs) }
@@ -117,6 +120,7 @@ fn judge(fork: Fork, angle: Angle) -> Verdict {
   match balance.judge(pull, legs) {
     :taut(tensions) => :taut(tensions)
     :idle_legs(idle) => :slack(:idle_legs(idle))
+    :stayed(stay) => :slack(:stayed(stay))
     :unheld => :slack(:drifts(drift.predict(pull, legs)))
   }
 }

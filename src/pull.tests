@@ -25,6 +25,7 @@ fn outcome(text: Str) -> List<Text> {
     return unbalanced.faults.map(fault => match fault.reason {
       :dead_end => "{fault.fork.knot.name} is a dead end"
       :idle_legs(idle) => "{fault.fork.knot.name} idles {idle}"
+      :stayed(stay) => "{fault.fork.knot.name} is stayed by {stay.leg}"
       :drifts(drift) => "{fault.fork.knot.name} drifts {drift.heading()}"
     })
   }
@@ -50,6 +51,12 @@ test "a knot far from the line is checked too" {
   expect outcome(two_levels.replace("left -375", "left 100")) == ["fork drifts (0.98, -0.12, 0.16)"]
   expect outcome(two_levels.replace("left -375", "left 0")) == ["fork idles [1]"]
   expect outcome(two_levels.replace("attach tail", "knot tail")) == ["tail is a dead end"]
+}
+
+test "a stay is found at a knot far from the line" {
+  stayed = "{two_levels}\nattach up -375 150 800\nattach over 375 150 800\n"
+    + "leg fork:x up:x\nleg fork:x over:x"
+  expect outcome(stayed) == ["fork is stayed by 2"]
 }
 
 test "every failing knot is reported" {

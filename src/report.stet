@@ -98,6 +98,8 @@ pub fn fault(found: Fault) -> Text {
   why = match found.reason {
     :dead_end => "no leg leads on from it toward the kite"
     :idle_legs(idle) => "its other legs take all the pull, so {legs_to(found, idle)} would be slack"
+    :stayed(stay) => "{legs_to(found, [stay.leg])} pulls back against"
+      + " {legs_to(found, stay.opponents())}, so the line can't keep them all taut"
     :drifts(drift) => {
       effect = if drift.slack_legs.is_empty() {
         "swing toward {drift.heading()}"

@@ -201,7 +201,7 @@ fn is_unaffected(leg: Offset, pull: Offset, line: Offset) -> Bool {
   slackening >= 0 and is_square
 }
 
-fn is_near_plane(offset: Offset, normal: Vector) -> Bool {
+pub fn is_near_plane(offset: Offset, normal: Vector) -> Bool {
   claim result == is_nearly_square(exact(offset), exact(normal))
 
   is_within_tolerance(dot(offset, normal), dot(offset, offset), dot(normal, normal))
