@@ -73,8 +73,10 @@ fn run(options: Options) {
 fn complain(message: Str) { io.print_error("bridle: {message}") }
 
 fn main() -> u8 {
-  // Asking for help aside, the exit code is 0 just when the list was written.
+  // Asking for help aside, the exit code is 0 just when the list was written, and it's written
+  // once.
   claim cli.read failed or (result == 0) == (io.write_stdout returned _)
+  claim cli.read failed or io.write_stdout.calls.size <= 1
 
   options = cli.read<Options>("bridle") catch e { return cli.report(e) }
   run(options) catch failure {
