@@ -49,7 +49,8 @@ fn nearer(a: Miss, b: Miss) -> Miss {
 fn miss_by_one(pull: Offset, leg: Offset) -> Miss {
   (along, axis) = (-dot(pull, leg), cross(leg, pull).to_floats())
   movement = if along > 0 {
-    axis.cross(leg.to_floats()).normalize_or_zero()
+    axis.cross(leg.to_floats()).normalize()
+      else panic("a leg that's in line with the pull holds it")
   } else {
     direction(pull)
   }
