@@ -1,27 +1,19 @@
 # Notes
 
 ## Open questions
-- **May knots be cross-linked?** The spec speaks of "branching cords", so I took a bridle to be a
-  tree: each knot has one way to the flying line. A loop of knots is refused as a mistake in the
-  file. Several legs may share an attachment point.
-- **What if mirror-image legs are given different allowances?** They can't then both get their
-  allowances and come out the same length, so the file is refused.
-- **Does a leg count as taut if only other legs could tension it?** A stay that pulls back against
-  the rest of a knot can balance on paper, but cut to its listed length it carries nothing. So it's
-  refused: the flying line's pull has to be what tensions every leg. A maker who means to cut a stay
-  short gets no list.
-- **Should the 0.57 degrees of tolerance be tighter, or follow the bridle as it shifts?** Each knot is
-  judged alone, so a kink that's allowed at one can hide a slack leg at the next. At 90 degrees, take
-  a tow knot at (0, 0, 1000), with one leg to (0, 500, 0), and another through a knot at (0, -0.5, 900)
-  to (0, 3, 0). The first is listed with 1.1% of the pull, but goes about 1 mm slack once the kink
-  straightens. Kinks add up too: 60 knots in a row can bend a cord by 33 degrees.
-- **Should a slightly bent fan get more tolerance?** At 90 degrees, a knot at (0, 0, 1000) with legs
-  to (0, -100, 0), (2, 20, 0) and (0, 900, 0) is refused, though its middle leg is only 0.11 degrees
-  out of the others' plane. That leg really does carry nothing, so I left it on the safe side.
-- **Should there be a most that a leg may carry?** There's none. A knot that's 0.001 mm off a straight
-  2 m cord is accepted, with a Pull of 100,000,000%. Some 50 of those in a row print `Infinity%`.
-- **With `mirror`, how near the spine is on it?** Only x = 0, after rounding to 0.001 mm. A nose that a
-  drawing program exports at x = 0.001 gets an image, and so a second leg on the list.
+- **What if a placed knot's name has a control character in it?** Printed as it is, it could move a
+  terminal's cursor and write over a length. So its `knot` line shows U+FFFD there, as the table does.
+  That one line then needs its name put back before it can replace the `place` line, or the file is
+  refused. It's the only exception to rule 7.
+
+The owner has settled these seven as they were built, and README.md gives each limit:
+- Knots can't be cross-linked.
+- Mirror-image legs whose allowances add up differently are refused.
+- A knot with a stay is refused.
+- The 0.57 degrees of tolerance is for each knot alone.
+- A slightly bent fan gets no more tolerance.
+- There's no most that a leg may carry.
+- With `mirror`, only x = 0 is on the spine.
 
 ## Rules that must always hold
 1. I get a cutting list only if every knot can balance with every one of its legs pulling.
@@ -31,6 +23,8 @@
    ends.
 5. Mirror-image legs come out the same length.
 6. A mistake in my file is pointed out, and never guessed at or skipped.
+7. If I replace each `place` line with the `knot` line printed for it, I get the same cutting list.
+8. A placed knot is where the rules for placing put it, whatever the order of my file's lines.
 
 ## Other rules
 - Legs are listed in the file's order, with each added mirror image after its original.
@@ -44,3 +38,10 @@
   `mirror`. Their ties may differ if the allowances add up the same.
 - With `mirror`, the flying line has to be tied at x = 0.
 - The flying line isn't on the list, and gets no allowance.
+- The placed knots' lines come last, after the note about `~` if there is one.
+- Mistakes in how the points and legs fit together are reported before any in where a knot lands. Of
+  those, the one that's fewest legs from the flying line is reported, by the name on its `place` line.
+- `load` lines are checked even if no knot is placed. A load can't name an image.
+- A leg to a fixed knot that leads to no point on the kite weighs nothing. That knot fails as usual.
+- With `mirror`, the flying line's `place` line may say `spine`, which changes nothing.
+- A placed knot that lands on a point that it's tied to makes a leg of no length, which is a mistake.
