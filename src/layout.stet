@@ -3,7 +3,7 @@ part proofs/layout
 
 import ./mirroring { is_place_image }
 import ./reading { has_nothing_twice, is_reading_of }
-import ./statements { Angle, Mistake, NamedEnd, Place, Statement, Tie }
+import ./statements { Angle, Load, Mistake, NamedEnd, Place, Statement, Tie }
 
 pub data End { place: Place, tie: Tie }
 
@@ -14,6 +14,7 @@ pub type Layout {
   pub readonly angle: Angle,
   pub readonly tow_knot: Place,  // The flying line is tied here.
   pub readonly legs: List<Leg>,
+  pub readonly loads: Map<Text, Given<Load>>,  // by the name on an `attach` line
 }
   claim @tow_knot.role == :knot and any leg in @legs { is_tied_to(leg, @tow_knot) }
   claim every leg in @legs { can_be_pulled(leg) }
@@ -58,7 +59,7 @@ spec fn joins(leg: Leg, a: Str, b: Str) -> Bool {
 }
 
 // A value, and the line of the file that gives it.
-data Given<T> { value: T, line: Int }
+pub data Given<T> { value: T, line: Int }
 
 // What the file says, before the names in its legs are looked up.
 type Draft {
@@ -68,6 +69,7 @@ type Draft {
   ties: Map<Text, Given<Tie>> = Map(),
   places: Map<Text, Given<Place>> = Map(),
   legs: List<Given<(NamedEnd, NamedEnd)>> = [],
+  loads: Map<Text, Given<Load>> = Map(),
 }
   claim every name, place in @places { place.value.name == name }
 
@@ -78,6 +80,7 @@ pub fn parse(text: Str) -> Layout {
 
   file = statements.parse(text)
   var draft = Draft.of(file)
+  draft.check_loads()
   if draft.mirror_line is not none { draft.add_mirrored_places() }
   angle = draft.angle else fail missing("the flying angle", "angle 75")
   tow_name = draft.tow_knot else fail missing("where the flying line is tied", "line tow")
@@ -116,7 +119,7 @@ pub fn parse(text: Str) -> Layout {
   }
 
   prove reading.says_mirror(file) == (draft.mirror_line is not none)
-  Layout { angle: angle.value, tow_knot, legs }
+  Layout { angle: angle.value, tow_knot, legs, loads: draft.loads }
 }
 
 fn missing(what: Str, example: Str) -> Mistake {
@@ -150,6 +153,7 @@ fn Draft.of(file: [(Int, Statement)]) -> Draft {
       :tie(tie) => draft.add_tie(tie, line)
       :place(place) => draft.add_place(place, line)
       :leg(first, second) => draft.legs.push(Given { value: (first, second), line })
+      :load(point, load) => draft.add_load(point, load, line)
     }
   }
 
@@ -170,6 +174,24 @@ fn Draft.add_place(edit self, place: Place, line: Int) {
   }
 
   @places[place.name] = Given { value: place, line }
+}
+
+fn Draft.add_load(edit self, point: Str, load: Load, line: Int) {
+  if @loads.get(point) is some(earlier) {
+    fail repeated("the load for {point}", line, earlier.line)
+  }
+
+  @loads[point] = Given { value: load, line }
+}
+
+// This comes before the images are added, since an image can't be given a load of its own.
+fn Draft.check_loads(self) {
+  for point, load in @loads {
+    if @places.get(point)?.value.role != :attachment {
+      message = "{point} can't take a load, since no \"attach\" line names it"
+      fail Mistake { line: load.line, message }
+    }
+  }
 }
 
 // Points on the far side are refused, or a file that has both halves would get every leg twice.

@@ -124,3 +124,16 @@ test "no line can have a word too many or too few" {
     expect complaint(changed.join("\n")).starts_with("{at + 1}: expected ")
   }
 }
+
+test "a point on the kite can have one load" {
+  expect parse("load nose 3\n{two_legs}").loads.map((point, load) => "{point} {load.value}")
+    == ["nose 3"]
+  expect complaint_with("load nose 3\nload nose 3")
+    == "11: the load for nose is already given on line 10"
+}
+
+test "a knot, an image or an unknown name can't have a load" {
+  name = each("tow", "tip'", "toe")
+  expect complaint_with("load {name} 2\nmirror\nattach tip 3 0 0\nleg tow:loop tip:loop")
+    == "10: {name} can't take a load, since no \"attach\" line names it"
+}

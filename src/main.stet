@@ -20,6 +20,7 @@ import ./statements { Mistake }
 //   line KNOT                  where the flying line is tied
 //   leg POINT:TIE POINT:TIE    a cord, and how each of its ends is tied
 //   mirror                     optional: add the mirror image of all that has x above 0
+//   load POINT NUMBER          optional: a point's share of the pull, 1 to 1000, for placing knots
 //
 // x runs across the kite from its spine, y toward the nose, and z toward the flyer.
 data Options {

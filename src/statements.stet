@@ -10,6 +10,9 @@ pub type Angle = F64 where 0.0 < it < 180.0
 // The extra cord that one tied end uses up.
 pub type Allowance = Millimetres where 0 <= it <= 100_000
 
+// How much pull a point on the kite should take, relative to the others.
+pub type Load = Int where 1 <= it <= 1000
+
 pub type Role = attachment | knot
 
 // A named point that legs can be tied to.
@@ -28,6 +31,7 @@ pub type Statement =
   | tow_knot(Text)
   | leg(NamedEnd, NamedEnd)
   | mirror
+  | load(point: Text, Load)
 
 table Keyword | usage: Str {
   angle       | "angle DEGREES"
@@ -37,6 +41,7 @@ table Keyword | usage: Str {
   line        | "line KNOT"
   leg         | "leg POINT:TIE POINT:TIE"
   mirror      | "mirror"
+  load        | "load POINT NUMBER"
 }
 
 // What's wrong with a line, before its number is known.
@@ -73,6 +78,7 @@ fn parse_statement(first_word: Str, operands: [Str]) -> Statement {
     (:line, [name]) => :tow_knot(name)
     (:leg, [first, second]) => :leg(parse_end(first), parse_end(second))
     (:mirror, []) => :mirror
+    (:load, [point, number]) => :load(point, parse_load(point, number))
     else => fail Unreadable { message: "expected \"{keyword.usage}\"" }
   }
 }
@@ -90,6 +96,11 @@ fn parse_allowance(word: Str) -> Allowance {
   fail Unreadable {
     message: "\"{word}\" isn't an allowance of 0 to 100000 mm, with at most one decimal place",
   }
+}
+
+fn parse_load(point: Str, word: Str) -> Load {
+  if word.to_int() is some(number) and Load.of(number) is some(load) { return load }
+  fail Unreadable { message: "\"{word}\" isn't a load for {point}: a whole number from 1 to 1000" }
 }
 
 fn parse_place(role: Role, name: Str, x: Str, y: Str, z: Str) -> Place {

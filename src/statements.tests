@@ -71,3 +71,11 @@ test "a coordinate is checked" {
   word = each("100000.001", "-100000.001", "1e300", "inf", "1,5")
   expect complaint("knot a 0 {word} 0") == "\"{word}\" isn't a coordinate of -100000 to 100000 mm"
 }
+
+expect parse("load nose 1\nload tail 1000") == [(1, :load("nose", 1)), (2, :load("tail", 1000))]
+
+test "a load is checked" {
+  word = each("0", "1001", "-1", "1.5", "heavy", "99999999999999999999")
+  expect complaint("load nose {word}")
+    == "\"{word}\" isn't a load for nose: a whole number from 1 to 1000"
+}
