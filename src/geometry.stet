@@ -14,6 +14,9 @@ const max_component = 2 * max_offset * max_offset
 pub type Coordinate = Int where -max_coordinate <= it <= max_coordinate
 pub data Point { x: Coordinate, y: Coordinate, z: Coordinate }
 
+// How far a placed knot goes, in micrometres.
+pub type Length = Int where 1 <= it <= max_coordinate
+
 // A length of cord in millimetres, to a tenth.
 pub type Millimetres = Decimal(1)
 
