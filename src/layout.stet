@@ -1,7 +1,9 @@
 // Reads a bridle file, and looks up the names in it. Its lines can be in any order.
 part proofs/layout
 
+import ./geometry { Point }
 import ./mirroring { is_place_image }
+import ./placing
 import ./reading { has_nothing_twice, is_reading_of }
 import ./statements { Angle, Load, Mistake, NamedEnd, Place, Statement, Tie }
 
@@ -15,6 +17,7 @@ pub type Layout {
   pub readonly tow_knot: Place,  // The flying line is tied here.
   pub readonly legs: List<Leg>,
   pub readonly loads: Map<Text, Given<Load>>,  // by the name on an `attach` line
+  pub readonly placed: Map<Text, Point>,  // where each `place` line's knot went, in their order
 }
   claim @tow_knot.role == :knot and any leg in @legs { is_tied_to(leg, @tow_knot) }
   claim every leg in @legs { can_be_pulled(leg) }
@@ -79,6 +82,19 @@ pub fn parse(text: Str) -> Layout {
   }
 
   file = statements.parse(text)
+  placed = placing.place_knots(file)
+  Layout.of(file, placed)
+}
+
+// Reads the file as if each `place` line were a `knot` line, with the position that's in `placed`.
+pub fn Layout.of(take file: List<(Int, Statement)>, take placed: Map<Text, Point>) -> Layout {
+  for edit entry in file {
+    if entry.1 is :placed_knot(knot) {
+      position = placed.get(knot.name) else panic("every placed knot has a position")
+      entry.1 = :place(Place { name: knot.name, role: :knot, position })
+    }
+  }
+
   var draft = Draft.of(file)
   draft.check_loads()
   if draft.mirror_line is not none { draft.add_mirrored_places() }
@@ -119,7 +135,7 @@ pub fn parse(text: Str) -> Layout {
   }
 
   prove reading.says_mirror(file) == (draft.mirror_line is not none)
-  Layout { angle: angle.value, tow_knot, legs, loads: draft.loads }
+  Layout { angle: angle.value, tow_knot, legs, loads: draft.loads, placed }
 }
 
 fn missing(what: Str, example: Str) -> Mistake {
@@ -152,6 +168,7 @@ fn Draft.of(file: [(Int, Statement)]) -> Draft {
       }
       :tie(tie) => draft.add_tie(tie, line)
       :place(place) => draft.add_place(place, line)
+      :placed_knot(_) => panic("a placed knot has been replaced by a fixed one")
       :leg(first, second) => draft.legs.push(Given { value: (first, second), line })
       :load(point, load) => draft.add_load(point, load, line)
     }

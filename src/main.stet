@@ -17,6 +17,7 @@ import ./statements { Mistake }
 //   allowance TIE LENGTH       the extra cord for one end that's tied this way
 //   attach NAME X Y Z          a point on the kite
 //   knot NAME X Y Z            a point where cords meet
+//   place NAME LENGTH          a knot that's placed for you, LENGTH from the knot before it
 //   line KNOT                  where the flying line is tied
 //   leg POINT:TIE POINT:TIE    a cord, and how each of its ends is tied
 //   mirror                     optional: add the mirror image of all that has x above 0

@@ -77,6 +77,7 @@ pub spec fn give_the_same(a: Statement, b: Statement) -> Bool {
     :mirror => b is :mirror
     :tie(tie) => b is :tie(other) and other.name == tie.name
     :place(place) => b is :place(other) and other.name == place.name
+    :placed_knot(knot) => b is :placed_knot(other) and other.name == knot.name
     :load(point, _) => b is :load(other, _) and other == point
     :leg(_, _) => false
   }

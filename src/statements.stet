@@ -1,5 +1,5 @@
 // Reads each line of a bridle file by itself. The layout module checks how the lines fit together.
-import ./geometry { Coordinate, Millimetres, Point }
+import ./geometry { Coordinate, Length, Millimetres, Point }
 
 // Something wrong with the file. It has no line if it's about something that's missing.
 pub data Mistake { line: Int?, message: Text }
@@ -18,6 +18,9 @@ pub type Role = attachment | knot
 // A named point that legs can be tied to.
 pub data Place { name: Text, role: Role, position: Point }
 
+// A knot that the program finds a position for.
+pub data PlacedKnot { name: Text, length: Length }
+
 // One way to tie the end of a leg, such as a bowline.
 pub data Tie { name: Text, allowance: Allowance }
 
@@ -28,6 +31,7 @@ pub type Statement =
   | angle(Angle)
   | tie(Tie)
   | place(Place)
+  | placed_knot(PlacedKnot)
   | tow_knot(Text)
   | leg(NamedEnd, NamedEnd)
   | mirror
@@ -38,6 +42,7 @@ table Keyword | usage: Str {
   allowance   | "allowance TIE LENGTH"
   attach      | "attach NAME X Y Z"
   knot        | "knot NAME X Y Z"
+  place       | "place NAME LENGTH"
   line        | "line KNOT"
   leg         | "leg POINT:TIE POINT:TIE"
   mirror      | "mirror"
@@ -75,6 +80,7 @@ fn parse_statement(first_word: Str, operands: [Str]) -> Statement {
     (:allowance, [name, length]) => :tie(Tie { name, allowance: parse_allowance(length) })
     (:attach, [name, x, y, z]) => :place(parse_place(:attachment, name, x, y, z))
     (:knot, [name, x, y, z]) => :place(parse_place(:knot, name, x, y, z))
+    (:place, [name, length]) => :placed_knot(parse_placed_knot(name, length))
     (:line, [name]) => :tow_knot(name)
     (:leg, [first, second]) => :leg(parse_end(first), parse_end(second))
     (:mirror, []) => :mirror
@@ -104,22 +110,36 @@ fn parse_load(point: Str, word: Str) -> Load {
 }
 
 fn parse_place(role: Role, name: Str, x: Str, y: Str, z: Str) -> Place {
-  if name.has(':') {
-    fail Unreadable { message: "a point's name can't have a colon in it" }
-  }
-
+  check_name(name)
   position = Point { x: parse_coordinate(x), y: parse_coordinate(y), z: parse_coordinate(z) }
   Place { name, role, position }
 }
 
-type ExactMillimetres = Decimal(3)  // Its units are micrometres.
+fn parse_placed_knot(name: Str, word: Str) -> PlacedKnot {
+  check_name(name)
+  if to_micrometres(word) is some(number) and Length.of(number) is some(length) {
+    return PlacedKnot { name, length }
+  }
+
+  fail Unreadable { message: "\"{word}\" isn't a length for {name} of 0.001 to 100000 mm" }
+}
+
+fn check_name(name: Str) {
+  if name.has(':') {
+    fail Unreadable { message: "a point's name can't have a colon in it" }
+  }
+}
+
+pub type ExactMillimetres = Decimal(3)  // Its units are micrometres.
 
 // Drawing programs export many decimal places, so these are rounded. Ties go away from zero, which
 // treats both sides of the kite alike.
+fn to_micrometres(word: Str) -> Int? {
+  ExactMillimetres.from_float(try word.to_float(), :half_up)?.units
+}
+
 fn parse_coordinate(word: Str) -> Coordinate {
-  if word.to_float() is some(number)
-      and ExactMillimetres.from_float(number, :half_up) is some(rounded)
-      and Coordinate.of(rounded.units) is some(coordinate) {
+  if to_micrometres(word) is some(number) and Coordinate.of(number) is some(coordinate) {
     return coordinate
   }
 

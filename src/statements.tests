@@ -79,3 +79,15 @@ test "a load is checked" {
   expect complaint("load nose {word}")
     == "\"{word}\" isn't a load for nose: a whole number from 1 to 1000"
 }
+
+test "a length is rounded like a position, and then checked" {
+  expect parse("place a 0.0005\nplace b 100000.0004") == [
+    (1, :placed_knot(PlacedKnot { name: "a", length: 1 })),
+    (2, :placed_knot(PlacedKnot { name: "b", length: 100_000_000 })),
+  ]
+  word = each("0", "0.00049", "-5", "100000.0005", "1e300", "nan", "long")
+  expect complaint("place fork {word}")
+    == "\"{word}\" isn't a length for fork of 0.001 to 100000 mm"
+}
+
+expect complaint("place a:b 5") == "a point's name can't have a colon in it"

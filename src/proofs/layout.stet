@@ -43,6 +43,7 @@ spec fn has_recorded(draft: Draft, statement: Statement) -> Bool {
     :mirror => draft.mirror_line is not none
     :tie(tie) => draft.ties.has(tie.name)
     :place(place) => is_listed(place, draft.places)
+    :placed_knot(_) => false
     :load(point, load) => draft.loads.get(point)?.value == load
     :leg(_, _) => true
   }
