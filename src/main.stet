@@ -18,6 +18,7 @@ import ./statements { Mistake }
 //   attach NAME X Y Z          a point on the kite
 //   knot NAME X Y Z            a point where cords meet
 //   place NAME LENGTH          a knot that's placed for you, LENGTH from the knot before it
+//   place NAME LENGTH spine    with mirror: the same, for a knot at x = 0 that has no image
 //   line KNOT                  where the flying line is tied
 //   leg POINT:TIE POINT:TIE    a cord, and how each of its ends is tied
 //   mirror                     optional: add the mirror image of all that has x above 0

@@ -85,3 +85,72 @@ test "a knot that lands on a point that it's tied to makes a leg of no length" {
     + "leg a:k p:k\nleg a:k q:k"
   expect outcome(text) == "7: both ends of this leg are in the same place"
 }
+
+const delta = """
+  angle 80
+  line tow
+  mirror
+  allowance k 45
+  attach nose 0 600 0
+  attach wing 450 100 -40
+  attach tail 150 -400 0
+  load nose 3
+  load wing 2
+  place fork 650
+  place tow 1200
+  leg tow:k nose:k
+  leg tow:k fork:k
+  leg fork:k wing:k
+  leg fork:k tail:k
+  """
+
+test "an aim counts the images, each with its original's load" {
+  expect outcome(delta) == "fork 173186 150865 574833, tow 0 363933 1163992"
+  expect outcome(delta.replace("tow 1200", "tow 1200 spine")) == outcome(delta)
+}
+
+test "legs can be written to a placed knot's image" {
+  far_side = delta.replace("fork:", "fork':").replace("wing:", "wing':").replace("tail:", "tail':")
+  expect outcome(far_side) == outcome(delta)
+  expect outcome(far_side.replace("fork 650", "fork 5000")).starts_with("10: knot fork can't be ")
+}
+
+test "a knot on the spine has no image" {
+  on_spine = delta.replace("fork 650", "fork 650 spine")
+  expect outcome(on_spine) == "fork 0 142874 552737, tow 0 363933 1163992"
+  expect outcome(on_spine.replace("fork:k tail", "fork':k tail"))
+    == "15: there's no point called fork'"
+}
+
+test "a knot with an image has to land on its own side" {
+  complaint = "10: knot fork can't be placed: it has an image, so it has to land at x above 0, and"
+    + " not at X. If it belongs on the spine, end this line with \"spine\""
+  crossed = delta.replace("wing:", "wing':").replace("tail:", "tail':")
+  expect outcome(crossed) == complaint.replace("X", "-173.186")
+  expect outcome(delta.replace("wing 450", "wing 0").replace("tail 150", "tail 0"))
+    == complaint.replace("X", "0.000")
+  expect outcome(delta.replace("fork 650", "fork 0.001")) == complaint.replace("X", "0.000")
+}
+
+test "spine needs mirror" {
+  expect outcome(ladder.replace("mid 700", "mid 700 spine"))
+    == "10: knot mid can't be placed: \"spine\" needs a \"mirror\" line"
+}
+
+test "with mirror, the old mistakes are the same for a placed knot as for a fixed one" {
+  text = each(
+    "{delta}\nattach fork' 0 0 0",
+    "{delta}\nleg fork:k fork':k",
+    "{delta}\nleg tow:k fork':k",
+    "{delta}\nplace hub 9 spine\nleg fork:k hub:k\nleg hub:k nose:k",
+    delta.replace("line tow", "line fork'"),
+  )
+  complaint = outcome(text)
+  expect complaint.contains(": ")
+  expect complaint == outcome(text.replace("place fork 650", "knot fork 1 2 3"))
+}
+
+test "without mirror, a name that looks like an image's is just a name" {
+  expect outcome(ladder.replace(" d 0", " a' -0.001").replace(" d:", " a':"))
+    == outcome(ladder.replace(" d 0", " d -0.001"))
+}

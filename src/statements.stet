@@ -19,7 +19,7 @@ pub type Role = attachment | knot
 pub data Place { name: Text, role: Role, position: Point }
 
 // A knot that the program finds a position for.
-pub data PlacedKnot { name: Text, length: Length }
+pub data PlacedKnot { name: Text, length: Length, says_spine: Bool }
 
 // One way to tie the end of a leg, such as a bowline.
 pub data Tie { name: Text, allowance: Allowance }
@@ -42,7 +42,7 @@ table Keyword | usage: Str {
   allowance   | "allowance TIE LENGTH"
   attach      | "attach NAME X Y Z"
   knot        | "knot NAME X Y Z"
-  place       | "place NAME LENGTH"
+  place       | "place NAME LENGTH [spine]"
   line        | "line KNOT"
   leg         | "leg POINT:TIE POINT:TIE"
   mirror      | "mirror"
@@ -80,7 +80,8 @@ fn parse_statement(first_word: Str, operands: [Str]) -> Statement {
     (:allowance, [name, length]) => :tie(Tie { name, allowance: parse_allowance(length) })
     (:attach, [name, x, y, z]) => :place(parse_place(:attachment, name, x, y, z))
     (:knot, [name, x, y, z]) => :place(parse_place(:knot, name, x, y, z))
-    (:place, [name, length]) => :placed_knot(parse_placed_knot(name, length))
+    (:place, [name, length]) => :placed_knot(parse_placed_knot(name, length, false))
+    (:place, [name, length, "spine"]) => :placed_knot(parse_placed_knot(name, length, true))
     (:line, [name]) => :tow_knot(name)
     (:leg, [first, second]) => :leg(parse_end(first), parse_end(second))
     (:mirror, []) => :mirror
@@ -115,10 +116,10 @@ fn parse_place(role: Role, name: Str, x: Str, y: Str, z: Str) -> Place {
   Place { name, role, position }
 }
 
-fn parse_placed_knot(name: Str, word: Str) -> PlacedKnot {
+fn parse_placed_knot(name: Str, word: Str, says_spine: Bool) -> PlacedKnot {
   check_name(name)
   if to_micrometres(word) is some(number) and Length.of(number) is some(length) {
-    return PlacedKnot { name, length }
+    return PlacedKnot { name, length, says_spine }
   }
 
   fail Unreadable { message: "\"{word}\" isn't a length for {name} of 0.001 to 100000 mm" }

@@ -81,9 +81,9 @@ test "a load is checked" {
 }
 
 test "a length is rounded like a position, and then checked" {
-  expect parse("place a 0.0005\nplace b 100000.0004") == [
-    (1, :placed_knot(PlacedKnot { name: "a", length: 1 })),
-    (2, :placed_knot(PlacedKnot { name: "b", length: 100_000_000 })),
+  expect parse("place a 0.0005\nplace b 100000.0004 spine") == [
+    (1, :placed_knot(PlacedKnot { name: "a", length: 1, says_spine: false })),
+    (2, :placed_knot(PlacedKnot { name: "b", length: 100_000_000, says_spine: true })),
   ]
   word = each("0", "0.00049", "-5", "100000.0005", "1e300", "nan", "long")
   expect complaint("place fork {word}")
@@ -91,3 +91,4 @@ test "a length is rounded like a position, and then checked" {
 }
 
 expect complaint("place a:b 5") == "a point's name can't have a colon in it"
+expect complaint("place a 5 side") == "expected \"place NAME LENGTH [spine]\""
