@@ -41,7 +41,7 @@ The owner has settled these seven as they were built, and README.md gives each l
 - The placed knots' lines come last, after the note about `~` if there is one.
 - Mistakes in how the points and legs fit together are reported before any in where a knot lands. Of
   those, the one that's fewest legs from the flying line is reported, by the name on its `place` line.
-- `load` lines are checked even if no knot is placed. A load can't name an image.
+- `load` lines are checked even if no knot is placed.
 - A leg to a fixed knot that leads to no point on the kite weighs nothing. That knot fails as usual.
 - With `mirror`, the flying line's `place` line may say `spine`, which changes nothing.
 - A placed knot that lands on a point that it's tied to makes a leg of no length, which is a mistake.

@@ -25,6 +25,10 @@ import ./statements { Mistake }
 //   load POINT NUMBER          optional: a point's share of the pull, 1 to 1000, for placing knots
 //
 // x runs across the kite from its spine, y toward the nose, and z toward the flyer.
+//
+// A placed knot heads for its aim: the average of the points that it leads on to, weighted by their
+// loads, which are 1 if not given. The flying line's knot goes LENGTH up the line from its aim.
+// Each placed knot's position is printed after the list, as a knot line.
 data Options {
   file: cli.FileOrDash,  // the layout, or - for standard input
 }

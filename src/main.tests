@@ -133,7 +133,13 @@ test "input that can't be used exits with 2" with scenarios {
 
 test "the help describes the file" with scenarios {
   with_tool(() => {
-    expect run_command("--help").stdout.contains("leg POINT:TIE POINT:TIE")
+    line = each(
+      "leg POINT:TIE POINT:TIE",
+      "place NAME LENGTH ",
+      "place NAME LENGTH spine",
+      "load POINT NUMBER",
+    )
+    expect run_command("--help").stdout.contains(line)
   })
 }
 
@@ -203,5 +209,188 @@ test "a generated bridle gets each leg's span plus its two allowances" (
       .filter(line => line.starts_with("p"))
       .map(line => "{line.words().list()[2]}")
     expect rows == expected
+  })
+}
+
+const rokkaku = """
+  angle 80
+  line tow
+  mirror
+  allowance loop 50
+  attach upper 350 500 0
+  attach lower 350 -500 0
+  knot tow 0 450 2000
+  place top 1200 spine
+  place bottom 1300 spine
+  leg tow:loop top:loop
+  leg tow:loop bottom:loop
+  leg top:loop upper:loop
+  leg bottom:loop lower:loop
+  """
+
+const rokkaku_list = """
+  Cutting list for a flying angle of 80 degrees, in mm
+
+  From    To         Cut    Span  First end   Second end   Pull
+  tow     top     1300.0  1200.0  +50.0 loop  +50.0 loop  58.8%
+  tow     bottom  1400.0  1300.0  +50.0 loop  +50.0 loop  43.9%
+  top     upper    973.8   873.8  +50.0 loop  +50.0 loop  32.1%
+  top     upper'   973.8   873.8  +50.0 loop  +50.0 loop  32.1%
+  bottom  lower   1078.9   978.9  +50.0 loop  +50.0 loop  23.5%
+  bottom  lower'  1078.9   978.9  +50.0 loop  +50.0 loop  23.5%
+
+  6 legs, 6805.4 mm of cord in all
+
+  knot top 0.000 479.991 800.375
+  knot bottom 0.000 -107.774 825.739
+
+  """
+
+const delta = """
+  angle 80
+  line tow
+  mirror
+  allowance loop 45
+  allowance bowline 82.5
+  attach nose 0 600 0
+  attach wing 450 100 -40
+  attach tail 150 -400 0
+  load nose 3
+  load wing 2
+  place fork 650
+  place tow 1200
+  leg tow:loop nose:bowline
+  leg tow:loop fork:loop
+  leg fork:loop wing:bowline
+  leg fork:loop tail:bowline
+  """
+
+const delta_list = """
+  Cutting list for a flying angle of 80 degrees, in mm
+
+  From   To        Cut    Span  First end   Second end      Pull
+  tow    nose   1315.2  1187.7  +45.0 loop  +82.5 bowline  33.0%
+  tow    fork    740.0   650.0  +45.0 loop  +45.0 loop     36.5%
+  tow    fork'   740.0   650.0  +45.0 loop  +45.0 loop     36.5%
+  fork   wing    803.7   676.2  +45.0 loop  +82.5 bowline  24.8%
+  fork'  wing'   803.7   676.2  +45.0 loop  +82.5 bowline  24.8%
+  fork   tail    924.0   796.5  +45.0 loop  +82.5 bowline  14.6%
+  fork'  tail'   924.0   796.5  +45.0 loop  +82.5 bowline  14.6%
+
+  7 legs, 6250.6 mm of cord in all
+
+  knot fork 173.186 150.865 574.833
+  knot tow 0.000 363.933 1163.992
+
+  """
+
+const ladder = """
+  angle 90
+  line tow
+  allowance k 20
+  attach a 0 400 0
+  attach b 0 100 0
+  attach c 0 -200 0
+  attach d 0 -500 0
+  load a 3
+  place rear 350
+  place mid 700
+  place tow 1500
+  leg tow:k a:k
+  leg tow:k mid:k
+  leg b:k mid:k
+  leg mid:k rear:k
+  leg rear:k c:k
+  leg rear:k d:k
+  """
+
+const ladder_list = """
+  Cutting list for a flying angle of 90 degrees, in mm
+
+  From  To       Cut    Span  First end  Second end   Pull
+  tow   a     1569.7  1529.7  +20.0 k    +20.0 k     51.0%
+  tow   mid    740.0   700.0  +20.0 k    +20.0 k     51.0%
+  b     mid    865.1   825.1  +20.0 k    +20.0 k     16.9%
+  mid   rear   390.0   350.0  +20.0 k    +20.0 k     35.7%
+  rear  c      528.3   488.3  +20.0 k    +20.0 k     16.7%
+  rear  d      632.2   592.2  +20.0 k    +20.0 k     20.3%
+
+  6 legs, 4725.3 mm of cord in all
+
+  knot rear 0.000 -162.853 486.896
+  knot mid 0.000 -37.281 813.594
+  knot tow 0.000 100.000 1500.000
+
+  """
+
+const yoke = """
+  angle 90
+  line tow
+  allowance k 10
+  attach a 0 600 0
+  attach b 300 -300 0
+  attach c -300 -300 0
+  load b 2
+  load c 2
+  knot yoke 0 -200 300
+  place tow 540
+  leg tow:k a:k
+  leg tow:k yoke:k
+  leg yoke:k b:k
+  leg yoke:k c:k
+  """
+
+const yoke_list = """
+  Cutting list for a flying angle of 90 degrees, in mm
+
+  From  To       Cut    Span  First end  Second end   Pull
+  tow   a     1029.0  1009.0  +10.0 k    +10.0 k     37.4%
+  tow   yoke   526.0   506.0  +10.0 k    +10.0 k     75.0%
+  yoke  b      455.9   435.9  +10.0 k    +10.0 k     51.7%
+  yoke  c      455.9   435.9  +10.0 k    +10.0 k     51.7%
+
+  4 legs, 2466.8 mm of cord in all
+
+  knot tow 0.000 -40.000 780.000
+
+  """
+
+test "placed knots are given after the list" with scenarios {
+  (input, list) =
+    each((rokkaku, rokkaku_list), (delta, delta_list), (ladder, ladder_list), (yoke, yoke_list))
+  with_tool(() => {
+    expect run_command("-", input: input) == CommandResult { stdout: list }
+  })
+}
+
+test "placed knots come after the note on tensions that aren't unique" with scenarios {
+  input = "{yoke.replace("knot yoke 0 -200 300", "place yoke 200")}\nattach d 0 0 0\nleg tow:k d:k"
+  with_tool(() => {
+    expect run_command("-", input: input).stdout.ends_with(
+      " will change it.\n\nknot yoke 0.000 -169.463 352.450\nknot tow 0.000 -100.000 540.000\n"
+    )
+  })
+}
+
+test "if a knot fails, the placed knots aren't given either" with scenarios {
+  with_tool(() => {
+    outcome = run_command("-", input: rokkaku.replace("angle 80", "angle 50"))
+    expect outcome.exit_code == 1 and outcome.stdout == ""
+    expect outcome.stderr.starts_with("bridle: knot tow fails: ")
+  })
+}
+
+test "a mistake in placing exits with 2" with scenarios {
+  start = "angle 90\nline tow\nallowance k 10\nattach a 0 300 0\nattach b 0 -300 0\n"
+    + "knot tow 0 0 1000\nleg tow:k fork:k\nleg fork:k a:k\nleg fork:k b:k\n"
+  with_tool(() => {
+    expect run_command("-", input: "{start}place fork 1000") == refusal(2, [
+      "line 10: knot fork can't be placed: a length of 1000.000 mm reaches or passes its aim, which is 1000.0 mm from the knot before it",
+    ])
+    expect run_command("-", input: "{start}place fork 400\nmirror") == refusal(2, [
+      "line 10: knot fork can't be placed: it has an image, so it has to land at x above 0, and not at 0.000. If it belongs on the spine, end this line with \"spine\"",
+    ])
+    expect run_command("-", input: "{start}place fork 400\nload fork 2")
+      == refusal(2, ["line 11: fork can't take a load, since no \"attach\" line names it"])
   })
 }

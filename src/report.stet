@@ -1,9 +1,11 @@
 // Words the cutting list, and the reasons for refusing one.
+import arrays
 import unicode { Align }
 import ./cutting { Cut }
+import ./geometry { Point }
 import ./layout { End, Layout, Leg }
 import ./pull { Fault, Tension }
-import ./statements { Mistake }
+import ./statements { ExactMillimetres, Mistake }
 
 // Whether the cells give the leg's points, its two lengths, and each end's allowance and tie.
 pub spec fn is_row_for(cells: [Text], leg: Leg, cut: Cut) -> Bool {
@@ -29,13 +31,18 @@ pub fn cutting_list(layout: Layout, cuts: [Cut], tensions: [Tension]) -> Text {
   require cuts.size == layout.legs.size and tensions.size == layout.legs.size
   claim any unicode.format_table(rows, _) returned formatted {
     is_table_for(rows, layout.legs, cuts)
-      and result.bytes == title(layout).bytes + formatted.bytes + summary(cuts, tensions).bytes
+      and result.bytes
+        == title(layout).bytes
+          + formatted.bytes
+          + summary(cuts, tensions).bytes
+          + knot_lines(layout.placed).bytes
   }
 
   alignments: List<Align> = [:left, :left, :right, :right, :left, :left, :right]
   var text = title(layout)
   text += unicode.format_table(table_rows(layout.legs, cuts, tensions), alignments)
   text += summary(cuts, tensions)
+  text += knot_lines(layout.placed)
   text
 }
 
@@ -48,6 +55,32 @@ fn summary(cuts: [Cut], tensions: [Tension]) -> Text {
     "\n{cuts.size.with_noun("leg", "legs")}, {cuts.sum(cut => cut.length)} mm of cord in all\n"
   if tensions.any(tension => not tension.is_unique) {
     text += "~ is one of many ways to share the pull. Small errors in length will change it.\n"
+  }
+
+  text
+}
+
+// Each of these lines can stand in the file, in place of its knot's `place` line.
+fn knot_lines(placed: Map<Text, Point>) -> Text {
+  if placed.is_empty() { return "" }
+  var text = "\n"
+  for name, position in placed {
+    [x, y, z] =
+      arrays.map([position.x, position.y, position.z], units => ExactMillimetres.units(units))
+    text += "knot {printable(name)} {x} {y} {z}\n"
+  }
+
+  text
+}
+
+// Replaces the characters that the table does, so that a name can't move the cursor over a length.
+// The marks in Hebrew and Arabic text can't, and are kept so that the name still matches the
+// file's.
+fn printable(name: Str) -> Text {
+  var text = ""
+  for char in name.chars {
+    is_mark = char is '\u{61c}' | '\u{200e}' | '\u{200f}'
+    text.push_char(if char.is_unsafe_to_print() and not is_mark { '\u{fffd}' } else { char })
   }
 
   text

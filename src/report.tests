@@ -22,3 +22,9 @@ test "a name can't move the cursor over a length" {
     "1 leg, 12.0 mm of cord in all",
   ]
 }
+
+test "a placed knot's line has three decimals, and a name that can't move the cursor" {
+  position = Point { x: 0, y: -1, z: 100_000_000 }
+  expect knot_lines(Map.of_pairs([("é\u{1b}[9A", position), ("a\u{200f}", position.mirrored())]))
+    == "\nknot é\u{fffd}[9A 0.000 -0.001 100000.000\nknot a\u{200f} 0.000 -0.001 100000.000\n"
+}
