@@ -394,3 +394,14 @@ test "a mistake in placing exits with 2" with scenarios {
       == refusal(2, ["line 11: fork can't take a load, since no \"attach\" line names it"])
   })
 }
+
+test "the knot lines give the same list as the place lines that they replace" with scenarios {
+  (input, list) =
+    each((rokkaku, rokkaku_list), (delta, delta_list), (ladder, ladder_list), (yoke, yoke_list))
+  (cutting_list, some(knots)) = list.cut_text("\nknot ") else panic("it has placed knots")
+  others = input.lines().filter(line => not line.starts_with("place ")).join("\n")
+  with_tool(() => {
+    expect run_command("-", input: "{others}\nknot {knots}")
+      == CommandResult { stdout: cutting_list }
+  })
+}

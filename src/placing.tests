@@ -1,3 +1,9 @@
+import random
+import vectors { Vec3 }
+import ./geometry { Coordinate }
+import ./report
+import ./statements { Load }
+
 const ladder = """
   angle 90
   line tow
@@ -153,4 +159,150 @@ test "with mirror, the old mistakes are the same for a placed knot as for a fixe
 test "without mirror, a name that looks like an image's is just a name" {
   expect outcome(ladder.replace(" d 0", " a' -0.001").replace(" d:", " a':"))
     == outcome(ladder.replace(" d 0", " d -0.001"))
+}
+
+type Across = Int where 1 <= it <= 900
+type Along = Int where -900 <= it <= 900
+type Reach = Int where 1 <= it <= 300_000
+
+// A point of a generated bridle. It's a knot if another hangs from it, and is otherwise on the
+// kite.
+data Sprout { parent: u8, x: Across, y: Along, load: Load, length: Reach?, wants_spine: Bool }
+
+// A slow model in floats, written from the rules alone. Point 0 is the flying line's knot.
+data Model { sprouts: List<Sprout>, is_mirrored: Bool }
+
+fn Model.parent(self, i: Int) -> Int { Int(@sprouts[i].parent) % i }
+
+fn Model.depth(self, i: Int) -> Int {
+  if i == 0 { 0 } else { @depth(@parent(i)) + 1 }
+}
+
+fn Model.children(self, i: Int) -> List<Int> {
+  List.filled_by(@sprouts.size, k => k).filter(k => k > 0 and @parent(k) == i)
+}
+
+fn Model.is_on_spine(self, i: Int) -> Bool {
+  @is_mirrored and (i == 0 or (@sprouts[i].wants_spine and @is_on_spine(@parent(i))))
+}
+
+// A placed knot's length in micrometres. Only the flying line's is long enough to reach the kite.
+fn Model.length(self, i: Int) -> Int? {
+  if @children(i).is_empty() { return none }
+  (try @sprouts[i].length) + if i == 0 { 3_000_000 } else { 0 }
+}
+
+// Where the file would put the point, in micrometres.
+fn Model.given(self, i: Int) -> Vec3<F64> {
+  x = if @is_on_spine(i) { 0 } else { @sprouts[i].x }
+  z = if @children(i).is_empty() { 0 } else { 3500 - 400 * @depth(i) }
+  vectors.vec3(F64(x), F64(@sprouts[i].y), F64(z)).scale(1000.0)
+}
+
+// Returns each onward leg's weight, and where its far end counts.
+fn Model.onward(self, i: Int) -> List<(F64, Vec3<F64>)> {
+  var legs = List<(F64, Vec3<F64>)>()
+  for k in @children(i) {
+    weight = if @children(k).is_empty() {
+      F64(@sprouts[k].load)
+    } else {
+      @onward(k).sum(leg => leg.0)
+    }
+
+    end = if @length(k) is none { @given(k) } else { @aim(k) }
+    legs.push((weight, end))
+    if @is_on_spine(i) and not @is_on_spine(k) {
+      legs.push((weight, vectors.vec3(-end.x, end.y, end.z)))
+    }
+  }
+
+  legs
+}
+
+fn Model.aim(self, i: Int) -> Vec3<F64> {
+  legs = @onward(i)
+  var aim = vectors.vec3(0.0, 0.0, 0.0)
+  for (weight, end) in legs { aim = aim + end.scale(weight / legs.sum(leg => leg.0)) }
+  aim
+}
+
+fn Model.lines(self, degrees: Int) -> List<Text> {
+  var lines: List<Text> = ["angle {degrees}", "line p0", "allowance k 5"]
+  if @is_mirrored { lines.push("mirror") }
+  for i, sprout in @sprouts {
+    if i > 0 { lines.push("leg p{i}:k p{@parent(i)}:k") }
+    at = @given(i).scale(0.001)
+    position = "{at.x} {at.y} {at.z}"
+    if @length(i) is some(length) {
+      spine = if i > 0 and @is_on_spine(i) { " spine" } else { "" }
+      lines.push("place p{i} {ExactMillimetres.units(length)}{spine}")
+    } else if @children(i).is_empty() {
+      lines.append(["attach p{i} {position}", "load p{i} {sprout.load}"])
+    } else {
+      lines.push("knot p{i} {position}")
+    }
+  }
+
+  lines
+}
+
+type Degrees = Int where 60 <= it <= 120
+
+test "placed knots are where a model puts them, in any order of lines, and can be fixed there" (
+  sprouts: [Sprout; 7],
+  is_mirrored: Bool,
+  degrees: Degrees,
+  seed: u64,
+) {
+  model = Model { sprouts: copy sprouts[..], is_mirrored }
+  var lines = model.lines(degrees)
+  var rng = random.new(seed)
+  rng.shuffle(edit lines)
+
+  // The model follows its own rounded positions, as far as the first that's a mistake.
+  var expected = Map<Text, Point>(), positions = List<Vec3<F64>>(), is_mistake = false
+  for i in 0..sprouts.size {
+    length = model.length(i) else {
+      positions.push(model.given(i))
+      continue
+    }
+
+    radians = F64(degrees).to_radians()
+    start = if i == 0 { model.aim(i) } else { positions[model.parent(i)] }
+    way = if i == 0 {
+      vectors.vec3(0.0, radians.cos(), radians.sin())
+    } else {
+      model.aim(i) - start
+    }
+
+    exact = start + way.scale(F64(length) / way.length())
+    at = Point { x: rounded(exact.x), y: rounded(exact.y), z: rounded(exact.z) }
+    if i > 0 and F64(length) > way.length() - 1e-7 { is_mistake = true }
+    if is_mirrored and not model.is_on_spine(i) and at.x <= 0 { is_mistake = true }
+    if is_mistake { break }
+    expected["p{i}"] = at
+    positions.push(vectors.vec3(F64(at.x), F64(at.y), F64(at.z)))
+  }
+
+  if is_mistake {
+    expect outcome(lines.join("\n")).contains(" can't be placed: ")
+    return
+  }
+
+  bridle = layout.parse(lines.join("\n"))
+  expect bridle.placed == expected
+
+  var printed = report.knot_lines(bridle.placed).lines().map(line => "{line}").reversed()
+  _blank = printed.pop()
+  for edit line in lines {
+    if line.starts_with("place ") { line = printed.pop() else panic("a knot wasn't printed") }
+  }
+
+  expect printed.is_empty() and layout.parse(lines.join("\n")).legs == bridle.legs
+}
+
+// A float can be a little under a half that's exact.
+fn rounded(micrometres: F64) -> Coordinate {
+  size = (micrometres.abs() + 1e-8).round().to_int(0, 100_000_000) else panic("it's in range")
+  if micrometres < 0.0 { -size } else { size }
 }

@@ -61,7 +61,7 @@ fn summary(cuts: [Cut], tensions: [Tension]) -> Text {
 }
 
 // Each of these lines can stand in the file, in place of its knot's `place` line.
-fn knot_lines(placed: Map<Text, Point>) -> Text {
+pub fn knot_lines(placed: Map<Text, Point>) -> Text {
   if placed.is_empty() { return "" }
   var text = "\n"
   for name, position in placed {

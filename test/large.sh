@@ -37,3 +37,10 @@ code=0
 [ "$code" = 1 ]
 [ ! -s out ]
 grep -q 'knot k0 fails: the pull is 18.4 degrees outside' err
+
+# The row of 50,000 knots again, with each one placed from the one before it.
+sed -e 's/^knot k0 .*/place k0 100000/' -e 's/^knot \(k[0-9]*\) .*/place \1 2/' deep > placed
+"$PROGRAM" placed > out
+grep -qx '50,*000 legs, 1100000.0 mm of cord in all' out
+[ "$(grep -c '^knot ' out)" = 50000 ]
+[ "$(tail -n 1 out)" = 'knot k49999 0.000 0.000 2.000' ]
