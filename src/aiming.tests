@@ -27,6 +27,15 @@ test "an aim isn't rounded" {
   expect midway(point(0, 0, 1049), point(0, 0, 1051)).distance_from(origin) == 1.1
 }
 
+test "a position that's a hundred-millionth from a half is rounded the right way" {
+  expect Aim.at(point(0, -21_460_000, 0), 1)
+      .plus(Aim.at(origin, 84))
+      .up_the_line(105.0, 3_000_003)?.y
+    == -1_028_928
+  expect Aim.at(point(0, 0, 2_300_000), 1).approach(point(0, 1_500_008, 4_898_090), 1)
+    == point(0, 1_500_007, 4_898_089)
+}
+
 test "the flying line's knot leans toward the nose at less than 90 degrees" {
   aim = Aim.at(point(5, 6, 7), 2)
   expect aim.up_the_line(90.0, 1000) == point(5, 6, 1007)

@@ -275,8 +275,14 @@ test "placed knots are where a model puts them, in any order of lines, and can b
       model.aim(i) - start
     }
 
-    exact = start + way.scale(F64(length) / way.length())
-    at = Point { x: rounded(exact.x), y: rounded(exact.y), z: rounded(exact.z) }
+    // A knot can only land on a half along an axis where the line's slope is 0, 1/2 or 1.
+    step = way.scale(F64(length) / way.length())
+    at = Point {
+      x: landed(start.x, step.x, i == 0),
+      y: landed(start.y, step.y, i == 0 and degrees % 30 == 0),
+      z: landed(start.z, step.z, i == 0 and degrees == 90),
+    }
+
     if i > 0 and F64(length) > way.length() - 1e-7 { is_mistake = true }
     if is_mirrored and not model.is_on_spine(i) and at.x <= 0 { is_mistake = true }
     if is_mistake { break }
@@ -301,8 +307,9 @@ test "placed knots are where a model puts them, in any order of lines, and can b
   expect printed.is_empty() and layout.parse(lines.join("\n")).legs == bridle.legs
 }
 
-// A float can be a little under a half that's exact.
-fn rounded(micrometres: F64) -> Coordinate {
-  size = (micrometres.abs() + 1e-8).round().to_int(0, 100_000_000) else panic("it's in range")
-  if micrometres < 0.0 { -size } else { size }
+// Rounds start + step. A float may be a little under an exact half, so that's allowed for.
+fn landed(start: F64, step: F64, can_be_half: Bool) -> Coordinate {
+  nudge = if not can_be_half { 0.0 } else if start + step < 0.0 { -1e-8 } else { 1e-8 }
+  rounded = start.floor() + (start - start.floor() + step + nudge).round()
+  rounded.to_int(-100_000_000, 100_000_000) else panic("it's in range")
 }
