@@ -4,7 +4,7 @@ part proofs/layout
 import ./geometry { Point }
 import ./mirroring { is_place_image }
 import ./placing
-import ./reading { has_nothing_twice, is_reading_of }
+import ./reading { has_nothing_twice, is_reading_of, is_reading_once_placed }
 import ./statements { Angle, Load, Mistake, NamedEnd, Place, Statement, Tie }
 
 pub data End { place: Place, tie: Tie }
@@ -78,16 +78,21 @@ type Draft {
 
 pub fn parse(text: Str) -> Layout {
   claim if succeeds {
-    statements.parse(text) returns file and is_reading_of(result, file)
+    statements.parse(text) returns file and is_reading_once_placed(result, file)
   }
 
   file = statements.parse(text)
   placed = placing.place_knots(file)
-  Layout.of(file, placed)
+  Layout.of(fix_knots(file, placed), placed)
 }
 
-// Reads the file as if each `place` line were a `knot` line, with the position that's in `placed`.
-pub fn Layout.of(take file: List<(Int, Statement)>, take placed: Map<Text, Point>) -> Layout {
+// Turns each `place` line into a `knot` line, with the position that's in `placed`.
+pub fn fix_knots(
+  take file: List<(Int, Statement)>,
+  placed: Map<Text, Point>,
+) -> List<(Int, Statement)> {
+  claim reading.has_knots_fixed(result, old file, placed)
+
   for edit entry in file {
     if entry.1 is :placed_knot(knot) {
       position = placed.get(knot.name) else panic("every placed knot has a position")
@@ -95,7 +100,18 @@ pub fn Layout.of(take file: List<(Int, Statement)>, take placed: Map<Text, Point
     }
   }
 
-  var draft = Draft.of(file)
+  file
+}
+
+// `fixed` has had its knots fixed at the positions in `placed`.
+pub fn Layout.of(take fixed: List<(Int, Statement)>, take placed: Map<Text, Point>) -> Layout {
+  claim if succeeds {
+    is_reading_of(result, old fixed) and identical(result.placed, old placed)
+  }
+
+  spec file = fixed
+  var draft = Draft.of(fixed)
+  drop(fixed)  // This saves a fifth of the memory that a large bridle takes.
   draft.check_loads()
   if draft.mirror_line is not none { draft.add_mirrored_places() }
   angle = draft.angle else fail missing("the flying angle", "angle 75")
@@ -203,6 +219,8 @@ fn Draft.add_load(edit self, point: Str, load: Load, line: Int) {
 
 // This comes before the images are added, since an image can't be given a load of its own.
 fn Draft.check_loads(self) {
+  claim succeeds == every point, _ in @loads { @places.get(point)?.value.role == :attachment }
+
   for point, load in @loads {
     if @places.get(point)?.value.role != :attachment {
       message = "{point} can't take a load, since no \"attach\" line names it"

@@ -23,11 +23,8 @@ pub fn place_knots(file: [(Int, Statement)]) -> Map<Text, Point> {
     }
   }
 
-  sketch = Sketch {
-    layout: Layout.of(file, stand_ins(file, placed, is_mirrored)),
-    placed,
-    is_mirrored,
-  }
+  rough = stand_ins(file, placed, is_mirrored)
+  sketch = Sketch { layout: Layout.of(layout.fix_knots(file, rough), rough), placed, is_mirrored }
 
   forks = branching.find_forks(sketch.layout)
   positions = sketch.positions(forks, sketch.aims(forks))

@@ -1,7 +1,34 @@
 // Says what it means for a layout to be the one that a file describes. Only claims use this.
-import ./layout { End, Layout, Leg, is_tied_to }
+import ./geometry { Point }
+import ./layout { End, Given, Layout, Leg, is_tied_to }
 import ./mirroring { is_completion, is_place_image }
-import ./statements { NamedEnd, Place, Statement, Tie }
+import ./statements { Load, NamedEnd, Place, Statement, Tie }
+
+// Whether the layout is the one that the file would describe, if each of its `place` lines were a
+// `knot` line with the layout's position for that knot.
+pub spec fn is_reading_once_placed(layout: Layout, file: [(Int, Statement)]) -> Bool {
+  any fixed: List<(Int, Statement)> {
+    has_knots_fixed(fixed, file, layout.placed) and is_reading_of(layout, fixed)
+  }
+}
+
+pub spec fn has_knots_fixed(
+  fixed: [(Int, Statement)],
+  file: [(Int, Statement)],
+  placed: Map<Text, Point>,
+) -> Bool {
+  fixed.size == file.size and every i in 0..file.size {
+    fixed[i].0 == file[i].0 and is_fixed_as(fixed[i].1, file[i].1, placed)
+  }
+}
+
+pub spec fn is_fixed_as(fixed: Statement, written: Statement, placed: Map<Text, Point>) -> Bool {
+  :placed_knot(knot) = written else return identical(fixed, written)
+  fixed is :place(place)
+    and place.name == knot.name
+    and place.role == :knot
+    and placed.get(knot.name) == place.position
+}
 
 // Whether the layout has all that the file's statements give, and nothing else.
 pub spec fn is_reading_of(layout: Layout, file: [(Int, Statement)]) -> Bool {
@@ -13,6 +40,7 @@ pub spec fn is_reading_of(layout: Layout, file: [(Int, Statement)]) -> Bool {
         any leg in layout.legs { is_tied_to(leg, place) }
       }
     })
+    and are_loads_of(layout.loads, file)
     and any written: List<Leg> {
       are_as_written(written, file)
         and if says_mirror(file) {
@@ -21,6 +49,28 @@ pub spec fn is_reading_of(layout: Layout, file: [(Int, Statement)]) -> Bool {
           layout.legs == written
         }
     }
+}
+
+// Whether these are just the file's loads, and each is for a point that an `attach` line names.
+pub spec fn are_loads_of(loads: Map<Text, Given<Load>>, file: [(Int, Statement)]) -> Bool {
+  (every entry in file {
+    if entry.1 is :load(point, load) { loads.get(point)?.value == load }
+  })
+    and every point, load in loads {
+      gives_load(file, point, load.value) and attaches(file, point)
+    }
+}
+
+pub spec fn gives_load(file: [(Int, Statement)], point: Str, load: Int) -> Bool {
+  any entry in file {
+    entry.1 is :load(name, given) and name == point and given == load
+  }
+}
+
+pub spec fn attaches(file: [(Int, Statement)], name: Str) -> Bool {
+  any entry in file {
+    entry.1 is :place(place) and place.name == name and place.role == :attachment
+  }
 }
 
 // Whether there's one leg for each `leg` line, in order.

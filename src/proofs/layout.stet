@@ -33,6 +33,7 @@ spec fn is_draft_of(draft: Draft, file: [(Int, Statement)]) -> Bool {
       tie.value.name == name and reading.gives_tie(file, tie.value)
     })
     and (every _, place in draft.places { reading.gives_place(file, place.value) })
+    and (every point, load in draft.loads { reading.gives_load(file, point, load.value) })
     and are_legs_of(draft.legs, reading.leg_entries(file))
 }
 
