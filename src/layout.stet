@@ -3,6 +3,7 @@ part proofs/layout
 
 import ./geometry { Point }
 import ./mirroring { is_place_image }
+import ./placement
 import ./placing
 import ./reading { has_nothing_twice, is_reading_of, is_reading_once_placed }
 import ./statements { Angle, Load, Mistake, NamedEnd, Place, Statement, Tie }
@@ -78,7 +79,9 @@ type Draft {
 
 pub fn parse(text: Str) -> Layout {
   claim if succeeds {
-    statements.parse(text) returns file and is_reading_once_placed(result, file)
+    statements.parse(text) returns file
+      and is_reading_once_placed(result, file)
+      and placement.is_placement_for(result.placed, file)
   }
 
   file = statements.parse(text)

@@ -3,17 +3,23 @@
 // Which legs lead on from a knot doesn't depend on where it is. So the file is first read as a
 // sketch, with a stand-in position for each placed knot. That gives the forks, and finds the same
 // mistakes for placed knots as for fixed ones.
+part proofs/placing
+
 import ./aiming { Aim }
-import ./branching { Fork }
+import ./branching { Branch, Fork }
 import ./geometry { Point }
 import ./layout { Given, Layout }
 import ./mirroring
+import ./placement { has_its_aim, has_its_position, moment_of }
+import ./reading
 import ./statements { ExactMillimetres, Mistake, Place, PlacedKnot, Statement }
 
-type Sketch { layout: Layout, placed: Map<Text, Given<PlacedKnot>>, is_mirrored: Bool }
+pub data Sketch { layout: Layout, placed: Map<Text, Given<PlacedKnot>>, is_mirrored: Bool }
 
 // Returns the position of each placed knot, in the file's order.
 pub fn place_knots(file: [(Int, Statement)]) -> Map<Text, Point> {
+  claim if succeeds { placement.is_placement_for(result, file) }
+
   placed = placed_knots(file)
   if placed.is_empty() { return Map() }
   is_mirrored = file.any(entry => entry.1 is :mirror)
@@ -27,11 +33,36 @@ pub fn place_knots(file: [(Int, Statement)]) -> Map<Text, Point> {
   sketch = Sketch { layout: Layout.of(layout.fix_knots(file, rough), rough), placed, is_mirrored }
 
   forks = branching.find_forks(sketch.layout)
-  positions = sketch.positions(forks, sketch.aims(forks))
-  Map.of(sketch.placed.keys(), name => (name, positions.get(name) else panic("it has a fork")))
+  aims = sketch.aims(forks)
+  positions = sketch.positions(forks, aims)
+  var found = Map<Text, Point>()
+  for name, _ in sketch.placed {
+    found[name] = positions.get(name) else panic("every knot has a fork")
+  }
+
+  prove reading.is_reading_once_placed(sketch.layout, file)
+  prove every entry in file {
+    if entry.1 is :tow_knot(name) { name == sketch.layout.tow_knot.name }
+  }
+
+  prove any entry in file {
+    entry.1 is :tow_knot(name) and name == sketch.layout.tow_knot.name
+  }
+
+  prove names_one_line(file, sketch.layout.tow_knot.name)
+  prove placement.is_sketch_of(sketch, file)
+  prove every name, _ in sketch.placed { found.has(name) }
+  prove every name, position in found {
+    sketch.placed.has(name) and positions.get(name) == position
+  }
+
+  prove not found.is_empty()
+  found
 }
 
 fn placed_knots(file: [(Int, Statement)]) -> Map<Text, Given<PlacedKnot>> {
+  claim placement.are_place_lines_of(result, file)
+
   var placed = Map<Text, Given<PlacedKnot>>()
   for (line, statement) in file {
     if statement is :placed_knot(knot) { placed[knot.name] = Given { value: knot, line } }
@@ -47,8 +78,23 @@ fn stand_ins(
   placed: Map<Text, Given<PlacedKnot>>,
   is_mirrored: Bool,
 ) -> Map<Text, Point> {
+  claim every tow: Text {
+    if names_one_line(file, tow) {
+      every name, given in placed {
+        result.get(name)?.x
+          == if is_mirrored and not given.value.says_spine and name != tow { 1 } else { 0 }
+      }
+    }
+  }
+
   var taken = Set<Int>(), tow_name: Text? = none
-  for (_, statement) in file {
+  for at, (_, statement) in file {
+    invariant if tow_name is some(name) {
+      any entry in file { entry.1 is :tow_knot(other) and other == name }
+    } else {
+      every i in 0..at { file[i].1 is not :tow_knot(_) }
+    }
+
     if statement is :place(place) { taken.add(place.position.y) }
     if statement is :tow_knot(name) { tow_name = name }
   }
@@ -65,6 +111,8 @@ fn stand_ins(
 
 // Returns the name that the file gives this point by, or its original if it's an image.
 fn Sketch.written_name(self, place: Place) -> Text {
+  claim result == placement.original_name(place, self)
+
   if @is_mirrored and place.position.x < 0 { mirroring.place_image(place).name } else { place.name }
 }
 
@@ -75,18 +123,46 @@ fn Sketch.line_for(self, place: Place) -> read Given<PlacedKnot>? {
 
 // Works from the kite toward the line. A fixed knot gets an aim too, but only its weight is used.
 fn Sketch.aims(self, forks: [Fork]) -> Map<Text, Aim> {
+  proved require have_distinct_names(forks)
+  claim every fork in forks { has_its_aim(fork, result, self) }
+
   var aims = Map<Text, Aim>()
-  for fork in reverse forks {
-    var aim = Aim {}
-    for branch in fork.branches { aim = aim.plus(@counted(branch.far_end, aims)) }
+  for at, fork in reverse forks {
+    invariant every i in 0..at { not aims.has(forks[i].knot.name) }
+    invariant every i in at..forks.size { has_its_aim(forks[i], aims, self) }
+
+    aim = @aim(fork.branches, aims)
+    spec before = aims
     aims[fork.knot.name] = aim
+    proof aim_is_kept(aim, fork.branches, before, aims, self)
+    prove every i in at + 1..forks.size { has_its_aim(forks[i], aims, self) } by {
+      aim_is_kept(before[forks[i].knot.name], forks[i].branches, before, aims, self)
+    }
   }
 
   aims
 }
 
+fn Sketch.aim(self, branches: [Branch], aims: Map<Text, Aim>) -> Aim {
+  claim placement.is_aim_for(result, branches, aims, self)
+
+  var aim = Aim {}
+  for at, branch in branches {
+    invariant placement.is_aim_for(aim, branches[..at], aims, self)
+
+    aim = aim.plus(@counted(branch.far_end, aims))
+  }
+
+  aim
+}
+
 // Returns what a leg with this far end adds to its knot's aim.
 fn Sketch.counted(self, far_end: Place, aims: Map<Text, Aim>) -> Aim {
+  spec moment = moment_of(far_end, aims, self)
+  claim far_end.role == :attachment or aims.has(far_end.name)
+  claim (result.weight, result.x, result.y, result.z)
+    == (moment.weight, moment.x, moment.y, moment.z)
+
   if far_end.role == :attachment {
     return Aim.at(far_end.position, @layout.loads.get(@written_name(far_end))?.value else 1)
   }
@@ -98,8 +174,16 @@ fn Sketch.counted(self, far_end: Place, aims: Map<Text, Aim>) -> Aim {
 // Works from the line toward the kite, and returns the position of every knot. Images are
 // placed by the same rule as their originals, which treats both sides alike.
 fn Sketch.positions(self, forks: [Fork], aims: Map<Text, Aim>) -> Map<Text, Point> {
+  proved require have_distinct_names(forks)
+  claim if succeeds {
+    every fork in forks { has_its_position(fork, aims, result, self) }
+  }
+
   var positions = Map<Text, Point>()
-  for fork in forks {
+  for at, fork in forks {
+    invariant every i in at..forks.size { not positions.has(forks[i].knot.name) }
+    invariant every i in 0..at { has_its_position(forks[i], aims, positions, self) }
+
     start = fork.stem.map(stem => {
       positions.get(stem.far_end.name) else panic("a fork comes after the one that pulls on it")
     })
@@ -113,6 +197,8 @@ fn Sketch.positions(self, forks: [Fork], aims: Map<Text, Aim>) -> Map<Text, Poin
 
 // `start` is where the knot before this one is, or none if this is the flying line's.
 fn Sketch.position(self, knot: Place, aim: Aim, start: Point?) -> Point {
+  claim if succeeds { placement.is_position_for(result, knot, aim, start, self) }
+
   given = @line_for(knot) else return knot.position
   length = given.value.length
   if aim.weight == 0 { fail misplaced(given, "it leads to no point on the kite") }
