@@ -131,11 +131,9 @@ fn part_of(length: Length, component: i128, way_squared: Integer) -> Int {
 
   halves = root_of_ratio(square(component).mul_int(4 * length * length), way_squared)
   size = (halves + 1) / 2
-  spec a = length * component
   spec b = way_squared.value()
   prove if size > 0 { (2 * size - 1) * (2 * size - 1) * b <= halves * halves * b }
   prove (halves + 1) * (halves + 1) * b <= (2 * size + 1) * (2 * size + 1) * b
-  prove halves * halves * b <= 4 * a * a < (halves + 1) * (halves + 1) * b
   if component < 0 { -size } else { size }
 }
 

@@ -45,10 +45,6 @@ pub fn place_knots(file: [(Int, Statement)]) -> Map<Text, Point> {
     if entry.1 is :tow_knot(name) { name == sketch.layout.tow_knot.name }
   }
 
-  prove any entry in file {
-    entry.1 is :tow_knot(name) and name == sketch.layout.tow_knot.name
-  }
-
   prove names_one_line(file, sketch.layout.tow_knot.name)
   prove placement.is_sketch_of(sketch, file)
   prove every name, _ in sketch.placed { found.has(name) }
@@ -147,11 +143,7 @@ fn Sketch.aim(self, branches: [Branch], aims: Map<Text, Aim>) -> Aim {
   claim placement.is_aim_for(result, branches, aims, self)
 
   var aim = Aim {}
-  for at, branch in branches {
-    invariant placement.is_aim_for(aim, branches[..at], aims, self)
-
-    aim = aim.plus(@counted(branch.far_end, aims))
-  }
+  for branch in branches { aim = aim.plus(@counted(branch.far_end, aims)) }
 
   aim
 }

@@ -12,6 +12,8 @@ proof fn never_half(n: Int, length: Int, x: Int, y: Int, z: Int) {
 
   (a, b, c) = (x.floor_div(2), y.floor_div(2), z.floor_div(2))
   (i, j, k) = (x - 2 * a, y - 2 * b, z - 2 * c)
+
+  // A square is a multiple of 4, plus 1 if it's odd.
   fours = a * a + a * i + b * b + b * j + c * c + c * k
   prove x * x == 4 * (a * a + a * i) + i by { cases i == 0 }
   prove y * y == 4 * (b * b + b * j) + j by { cases j == 0 }
@@ -20,6 +22,7 @@ proof fn never_half(n: Int, length: Int, x: Int, y: Int, z: Int) {
   if i + j + k == 0 {
     never_half(n, length, a, b, c)
   } else {
+    // This leaves 1, 2 or 3 over a multiple of 4.
     prove (2 * n - 1) * (2 * n - 1) * sum == 4 * ((n * n - n) * sum + fours) + i + j + k
   }
 }
