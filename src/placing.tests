@@ -138,6 +138,13 @@ test "a knot with an image has to land on its own side" {
   expect outcome(delta.replace("fork 650", "fork 0.001")) == complaint.replace("X", "0.000")
 }
 
+test "a knot can be placed from an image, across the spine" {
+  text = "angle 90\nline tow\nmirror\nallowance k 0\nknot tow 0 0 1000\nplace a 100\nplace b 500\n"
+    + "attach wing 800 0 0\nattach tip 400 0 0\nload wing 2\n"
+    + "leg tow:k a:k\nleg a:k wing:k\nleg a:k b':k\nleg b:k tip:k"
+  expect outcome(text) == "a 37139 0 907152, b 179915 0 456721"
+}
+
 test "spine needs mirror" {
   expect outcome(ladder.replace("mid 700", "mid 700 spine"))
     == "10: knot mid can't be placed: \"spine\" needs a \"mirror\" line"
