@@ -1,5 +1,4 @@
 // Words the cutting list, and the reasons for refusing one.
-import arrays
 import unicode { Align }
 import ./cutting { Cut }
 import ./geometry { Point }
@@ -65,9 +64,8 @@ pub fn knot_lines(placed: Map<Text, Point>) -> Text {
   if placed.is_empty() { return "" }
   var text = "\n"
   for name, position in placed {
-    [x, y, z] =
-      arrays.map([position.x, position.y, position.z], units => ExactMillimetres.units(units))
-    text += "knot {printable(name)} {x} {y} {z}\n"
+    numbers = [position.x, position.y, position.z].map(n => ExactMillimetres.units(n).text())
+    text += "knot {printable(name)} {numbers.join(" ")}\n"
   }
 
   text
