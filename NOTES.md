@@ -39,8 +39,8 @@ The owner has settled these seven as they were built, and README.md gives each l
 - With `mirror`, the flying line has to be tied at x = 0.
 - The flying line isn't on the list, and gets no allowance.
 - The placed knots' lines come last, after the note about `~` if there is one.
-- Mistakes in how the points and legs fit together are reported before any in where a knot lands. Of
-  those, the one that's fewest legs from the flying line is reported, by the name on its `place` line.
+- Mistakes in how the points and legs fit together are reported before any in where a knot lands. If
+  several knots can't be placed, the one that's fewest legs from the flying line is reported.
 - `load` lines are checked even if no knot is placed.
 - A leg to a fixed knot that leads to no point on the kite weighs nothing. That knot fails as usual.
 - With `mirror`, the flying line's `place` line may say `spine`, which changes nothing.
