@@ -1,10 +1,9 @@
 # Notes
 
 ## Open questions
-- **What if a placed knot's name has a control character in it?** Printed as it is, it could move a
-  terminal's cursor and write over a length. So its `knot` line shows U+FFFD there, as the table does.
-  That one line then needs its name put back before it can replace the `place` line, or the file is
-  refused. It's the only exception to rule 7.
+- **With `scale`, which size should a placed knot's `knot` line give?** It gives the plan's size. The
+  `scale` line is still in the file when that line is pasted back, so a position at the new size would
+  be scaled twice, and break rule 7.
 
 The owner has settled these seven as they were built, and README.md gives each limit:
 - Knots can't be cross-linked.
@@ -25,6 +24,8 @@ The owner has settled these seven as they were built, and README.md gives each l
 6. A mistake in my file is pointed out, and never guessed at or skipped.
 7. If I replace each `place` line with the `knot` line printed for it, I get the same cutting list.
 8. A placed knot is where the rules for placing put it, whatever the order of my file's lines.
+9. A scaled bridle has the same cuts as one whose positions I multiplied by hand.
+10. Scaling never changes an allowance.
 
 ## Other rules
 - Legs are listed in the file's order, with each added mirror image after its original.
@@ -45,3 +46,11 @@ The owner has settled these seven as they were built, and README.md gives each l
 - A leg to a fixed knot that leads to no point on the kite weighs nothing. That knot fails as usual.
 - With `mirror`, the flying line's `place` line may say `spine`, which changes nothing.
 - A placed knot that lands on a point that it's tied to makes a leg of no length, which is a mistake.
+- A `place` line's name can't have a character that the table would replace. Other names can.
+- With `scale`, knots are placed and rounded at the plan's size, and then scaled like any other point.
+  So a mistake in placing gives the plan's lengths.
+- Scaling never hides a mistake: with `mirror`, a point at x below 0 is refused even if it would shrink
+  to 0.
+- A mistake that scaling makes is reported on the line of its point or leg, and not on the `scale` line.
+- Legs that only become mirror images at the new size need allowances that add up the same too.
+- A FACTOR is never rounded, so 1.2345 is a mistake. 1.5000 is 1.5.
