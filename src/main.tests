@@ -405,3 +405,22 @@ test "the knot lines give the same list as the place lines that they replace" wi
       == CommandResult { stdout: cutting_list }
   })
 }
+
+const two_legs = """
+  angle 90
+  line tow
+  allowance k 10
+  attach a 0 300 0
+  attach b 0 -300 0
+  knot tow 0 0 400
+  leg tow:k a:k
+  leg tow:k b:k
+  """
+
+test "a placed knot's name can't move the cursor, in a list or in a message" with scenarios {
+  input = two_legs.replace("knot tow 0 0", "place tow").replace("tow", "t\u{1b}w")
+  with_tool(() => {
+    expect run_command("-", input: input)
+      == refusal(2, [`line 6: a placed knot's name can't have a control character in it: t\x1bw`])
+  })
+}

@@ -65,20 +65,7 @@ pub fn knot_lines(placed: Map<Text, Point>) -> Text {
   var text = "\n"
   for name, position in placed {
     numbers = [position.x, position.y, position.z].map(n => ExactMillimetres.units(n).text())
-    text += "knot {printable(name)} {numbers.join(" ")}\n"
-  }
-
-  text
-}
-
-// Replaces the characters that the table does, so that a name can't move the cursor over a length.
-// The marks in Hebrew and Arabic text can't, and are kept so that the name still matches the
-// file's.
-fn printable(name: Str) -> Text {
-  var text = ""
-  for char in name.chars {
-    is_mark = char is '\u{61c}' | '\u{200e}' | '\u{200f}'
-    text.push_char(if char.is_unsafe_to_print() and not is_mark { '\u{fffd}' } else { char })
+    text += "knot {name} {numbers.join(" ")}\n"
   }
 
   text

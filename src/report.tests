@@ -23,8 +23,8 @@ test "a name can't move the cursor over a length" {
   ]
 }
 
-test "a placed knot's line has three decimals, and a name that can't move the cursor" {
+test "a placed knot's line has three decimals, and its name as the file gives it" {
   position = Point { x: 0, y: -1, z: 100_000_000 }
-  expect knot_lines(Map.of_pairs([("é\u{1b}[9A", position), ("a\u{200f}", position.mirrored())]))
-    == "\nknot é\u{fffd}[9A 0.000 -0.001 100000.000\nknot a\u{200f} 0.000 -0.001 100000.000\n"
+  expect knot_lines(Map.of_pairs([("é", position), ("a\u{200f}", position.mirrored())]))
+    == "\nknot é 0.000 -0.001 100000.000\nknot a\u{200f} 0.000 -0.001 100000.000\n"
 }

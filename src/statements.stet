@@ -118,6 +118,12 @@ fn parse_place(role: Role, name: Str, x: Str, y: Str, z: Str) -> Place {
 
 fn parse_placed_knot(name: Str, word: Str, says_spine: Bool) -> PlacedKnot {
   check_name(name)
+
+  // The name is printed as it is in a `knot` line, where it mustn't move the cursor over a length.
+  if name.chars.any(is_control) {
+    fail Unreadable { message: "a placed knot's name can't have a control character in it: {name}" }
+  }
+
   if to_micrometres(word) is some(number) and Length.of(number) is some(length) {
     return PlacedKnot { name, length, says_spine }
   }
@@ -129,6 +135,12 @@ fn check_name(name: Str) {
   if name.has(':') {
     fail Unreadable { message: "a point's name can't have a colon in it" }
   }
+}
+
+// Whether the table would replace this character. It doesn't replace the marks in Hebrew and
+// Arabic.
+fn is_control(char: Char) -> Bool {
+  char.is_unsafe_to_print() and char is not '\u{61c}' | '\u{200e}' | '\u{200f}'
 }
 
 pub type ExactMillimetres = Decimal(3)  // Its units are micrometres.

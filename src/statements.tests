@@ -1,3 +1,5 @@
+import unicode
+
 fn complaint(line: Str) -> Text {
   _ = parse(line) catch e { return e.message }
   "accepted"
@@ -92,3 +94,24 @@ test "a length is rounded like a position, and then checked" {
 
 expect complaint("place a:b 5") == "a point's name can't have a colon in it"
 expect complaint("place a 5 side") == "expected \"place NAME LENGTH [spine]\""
+
+test "a placed knot's name is refused just if the table would replace a character in it" {
+  for first in [0, 0x600, 0x2000, 0xef00, 0x10ff00] {
+    for code in first..first + 256 {
+      name = "a{Char.of(u32(code)) else panic("it's a character")}b"
+      if complaint("knot {name} 0 0 0") != "accepted" { continue }
+      is_replaced = unicode.format_table([[name]], []).contains("\u{fffd}")
+      expect complaint("place {name} 5")
+        == if is_replaced {
+          "a placed knot's name can't have a control character in it: {name}"
+        } else {
+          "accepted"
+        }
+    }
+  }
+}
+
+test "other names can have a control character" {
+  line = each("knot a\u{1b} 0 0 0", "attach a\u{1b} 0 0 0", "allowance a\u{1b} 5")
+  expect complaint(line) == "accepted"
+}
