@@ -6,7 +6,8 @@ import ./mirroring { is_place_image }
 import ./placement
 import ./placing
 import ./reading { has_nothing_twice, is_reading_of, is_reading_once_placed }
-import ./statements { Angle, Load, Mistake, NamedEnd, Place, Statement, Tie }
+import ./scaling
+import ./statements { Angle, Load, Mistake, NamedEnd, Place, Scale, Statement, Tie }
 
 pub data End { place: Place, tie: Tie }
 
@@ -19,6 +20,7 @@ pub type Layout {
   pub readonly legs: List<Leg>,
   pub readonly loads: Map<Text, Given<Load>>,  // by the name on an `attach` line
   pub readonly placed: Map<Text, Point>,  // where each `place` line's knot went, in their order
+  pub readonly scale: Scale,  // The legs and the tow knot are at this scale, and `placed` isn't.
 }
   claim @tow_knot.role == :knot and any leg in @legs { is_tied_to(leg, @tow_knot) }
   claim every leg in @legs { can_be_pulled(leg) }
@@ -70,6 +72,7 @@ type Draft {
   angle: Given<Angle>? = none,
   tow_knot: Given<Text>? = none,
   mirror_line: Int? = none,
+  scale_line: Int? = none,
   ties: Map<Text, Given<Tie>> = Map(),
   places: Map<Text, Given<Place>> = Map(),
   legs: List<Given<(NamedEnd, NamedEnd)>> = [],
@@ -86,7 +89,16 @@ pub fn parse(text: Str) -> Layout {
 
   file = statements.parse(text)
   placed = placing.place_knots(file)
-  Layout.of(fix_knots(file, placed), placed)
+  scale = scaling.scale_of(file)
+  fixed = fix_knots(file, placed)
+  if scale == 1 { return Layout.of(fixed, placed) }
+
+  // The plan is checked at its own size first. So shrinking can't hide a mistake in it, and any
+  // that's found after that is due to the scale.
+  _ = Layout.of(fixed, placed)
+  Layout.of(scaling.scale_points(fixed, scale), placed, scale) catch e {
+    fail Mistake { line: e.line, message: "{scaling.at_scale(scale)}, {e.message}" }
+  }
 }
 
 // Turns each `place` line into a `knot` line, with the position that's in `placed`.
@@ -106,8 +118,13 @@ pub fn fix_knots(
   file
 }
 
-// `fixed` has had its knots fixed at the positions in `placed`.
-pub fn Layout.of(take fixed: List<(Int, Statement)>, take placed: Map<Text, Point>) -> Layout {
+// `fixed` has had its knots fixed at the positions in `placed`, and then its points multiplied by
+// `scale`.
+pub fn Layout.of(
+  take fixed: List<(Int, Statement)>,
+  take placed: Map<Text, Point>,
+  scale: Scale = 1,
+) -> Layout {
   claim if succeeds {
     is_reading_of(result, old fixed) and identical(result.placed, old placed)
   }
@@ -154,7 +171,7 @@ pub fn Layout.of(take fixed: List<(Int, Statement)>, take placed: Map<Text, Poin
   }
 
   prove reading.says_mirror(file) == (draft.mirror_line is not none)
-  Layout { angle: angle.value, tow_knot, legs, loads: draft.loads, placed }
+  Layout { angle: angle.value, tow_knot, legs, loads: draft.loads, placed, scale }
 }
 
 fn missing(what: Str, example: Str) -> Mistake {
@@ -184,6 +201,10 @@ fn Draft.of(file: [(Int, Statement)]) -> Draft {
       :mirror => {
         if draft.mirror_line is some(earlier) { fail repeated("\"mirror\"", line, earlier) }
         draft.mirror_line = line
+      }
+      :scale(_) => {
+        if draft.scale_line is some(earlier) { fail repeated("the scale", line, earlier) }
+        draft.scale_line = line
       }
       :tie(tie) => draft.add_tie(tie, line)
       :place(place) => draft.add_place(place, line)

@@ -23,12 +23,16 @@ import ./statements { Mistake }
 //   leg POINT:TIE POINT:TIE    a cord, and how each of its ends is tied
 //   mirror                     optional: add the mirror image of all that has x above 0
 //   load POINT NUMBER          optional: a point's share of the pull, 1 to 1000, for placing knots
+//   scale FACTOR               optional: build the bridle FACTOR times as large
 //
 // x runs across the kite from its spine, y toward the nose, and z toward the flyer.
 //
 // A placed knot heads for its aim: the average of the points that it leads on to, weighted by their
 // loads, which are 1 if not given. The flying line's knot goes LENGTH up the line from its aim.
 // Each placed knot's position is printed after the list, as a knot line.
+//
+// FACTOR is from 0.1 to 10, in steps of 0.001. It multiplies every position, once the knots are
+// placed, and leaves the allowances alone. The knot lines stay at the plan's size, to fit the file.
 data Options {
   file: cli.FileOrDash,  // the layout, or - for standard input
 }

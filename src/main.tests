@@ -138,6 +138,7 @@ test "the help describes the file" with scenarios {
       "place NAME LENGTH ",
       "place NAME LENGTH spine",
       "load POINT NUMBER",
+      "scale FACTOR",
     )
     expect run_command("--help").stdout.contains(line)
   })
@@ -422,5 +423,109 @@ test "a placed knot's name can't move the cursor, in a list or in a message" wit
   with_tool(() => {
     expect run_command("-", input: input)
       == refusal(2, [`line 6: a placed knot's name can't have a control character in it: t\x1bw`])
+  })
+}
+
+const large_delta = """
+  scale 1.5
+  angle 80
+  line tow
+  mirror
+  allowance loop 45
+  allowance bowline 82.5
+  attach nose 0 600 0
+  attach wing 450 100 -40
+  attach tail 150 -400 0
+  knot tow 0 300 1200
+  knot fork 150 75 590
+  leg tow:loop nose:bowline
+  leg tow:loop fork:loop
+  leg fork:loop wing:bowline
+  leg fork:loop tail:bowline
+  """
+
+const large_delta_list = """
+  Cutting list for a flying angle of 80 degrees, at scale 1.5, in mm
+
+  From   To        Cut    Span  First end   Second end      Pull
+  tow    nose   1982.9  1855.4  +45.0 loop  +82.5 bowline  31.6%
+  tow    fork   1090.9  1000.9  +45.0 loop  +45.0 loop     37.1%
+  tow    fork'  1090.9  1000.9  +45.0 loop  +45.0 loop     37.1%
+  fork   wing   1174.8  1047.3  +45.0 loop  +82.5 bowline  19.4%
+  fork'  wing'  1174.8  1047.3  +45.0 loop  +82.5 bowline  19.4%
+  fork   tail   1263.7  1136.2  +45.0 loop  +82.5 bowline  21.1%
+  fork'  tail'  1263.7  1136.2  +45.0 loop  +82.5 bowline  21.1%
+
+  7 legs, 9041.7 mm of cord in all
+
+  """
+
+const two_legs_list = """
+  Cutting list for a flying angle of 90 degrees, in mm
+
+  From  To    Cut   Span  First end  Second end   Pull
+  tow   a   520.0  500.0  +10.0 k    +10.0 k     62.5%
+  tow   b   520.0  500.0  +10.0 k    +10.0 k     62.5%
+
+  2 legs, 1040.0 mm of cord in all
+
+  """
+
+const tenfold_list = """
+  Cutting list for a flying angle of 90 degrees, at scale 10, in mm
+
+  From  To     Cut    Span  First end  Second end   Pull
+  tow   a   5020.0  5000.0  +10.0 k    +10.0 k     62.5%
+  tow   b   5020.0  5000.0  +10.0 k    +10.0 k     62.5%
+
+  2 legs, 10040.0 mm of cord in all
+
+  """
+
+const halved_list = """
+  Cutting list for a flying angle of 90 degrees, at scale 0.5, in mm
+
+  From  To    Cut   Span  First end  Second end    Pull
+  tow   a   520.1  500.1  +10.0 k    +10.0 k     100.0%
+
+  1 leg, 520.1 mm of cord in all
+
+  """
+
+test "a scaled bridle is measured at its new size, with its allowances as written" with scenarios {
+  halved = "angle 90\nline tow\nallowance k 10\nattach a 0 0 -0.001\nknot tow 0 0 1000.097\n"
+    + "leg tow:k a:k\nscale 0.5"
+  with_tool(() => {
+    expect run_command("-", input: large_delta) == CommandResult { stdout: large_delta_list }
+    expect run_command("-", input: "{two_legs}\nscale 10.00")
+      == CommandResult { stdout: tenfold_list }
+    expect run_command("-", input: halved) == CommandResult { stdout: halved_list }
+  })
+}
+
+test "a scale of 1 changes nothing" with scenarios {
+  (input, list) = each((two_legs, two_legs_list), (rokkaku, rokkaku_list))
+  with_tool(() => {
+    expect run_command("-", input: "scale 1.0\n{input}") == CommandResult { stdout: list }
+  })
+}
+
+test "a mistake in scaling exits with 2" with scenarios {
+  far = two_legs.replace("tow", "ring").replace("400", "10000.001")
+  narrow = "angle 90\nline tow\nmirror\nallowance k 10\nattach nose 0.004 300 0\n"
+    + "attach tail 0 -300 0\nknot tow 0 0 400\nleg tow:k nose:k\nleg tow:k tail:k"
+  short = two_legs.replace("b 0 -300 0", "b 0 0 399.996")
+  with_tool(() => {
+    expect run_command("-", input: "{two_legs}\nscale 1.2345")
+      == refusal(2, ["line 9: \"1.2345\" isn't a scale of 0.1 to 10, in steps of 0.001"])
+    expect run_command("-", input: "scale 1\n{two_legs}\nscale 1")
+      == refusal(2, ["line 10: the scale is already given on line 1"])
+    expect run_command("-", input: "{far}\nscale 10") == refusal(2, [
+      "line 6: at scale 10, ring is more than 100000 mm from the origin on one axis",
+    ])
+    expect run_command("-", input: "{narrow}\nscale 0.1")
+      == refusal(2, ["line 5: at scale 0.1, nose shrinks to x = 0, where it would lose its image"])
+    expect run_command("-", input: "{short}\nscale 0.1")
+      == refusal(2, ["line 8: at scale 0.1, both ends of this leg are in the same place"])
   })
 }

@@ -125,6 +125,7 @@ pub spec fn give_the_same(a: Statement, b: Statement) -> Bool {
     :angle(_) => b is :angle(_)
     :tow_knot(_) => b is :tow_knot(_)
     :mirror => b is :mirror
+    :scale(_) => b is :scale(_)
     :tie(tie) => b is :tie(other) and other.name == tie.name
     :place(place) => b is :place(other) and other.name == place.name
     :placed_knot(knot) => b is :placed_knot(other) and other.name == knot.name

@@ -4,6 +4,7 @@ import ./cutting { Cut }
 import ./geometry { Point }
 import ./layout { End, Layout, Leg }
 import ./pull { Fault, Tension }
+import ./scaling
 import ./statements { ExactMillimetres, Mistake }
 
 // Whether the cells give the leg's points, its two lengths, and each end's allowance and tie.
@@ -46,7 +47,8 @@ pub fn cutting_list(layout: Layout, cuts: [Cut], tensions: [Tension]) -> Text {
 }
 
 fn title(layout: Layout) -> Text {
-  "Cutting list for a flying angle of {layout.angle} degrees, in mm\n\n"
+  scale = if layout.scale == 1 { "" } else { ", {scaling.at_scale(layout.scale)}" }
+  "Cutting list for a flying angle of {layout.angle} degrees{scale}, in mm\n\n"
 }
 
 fn summary(cuts: [Cut], tensions: [Tension]) -> Text {
@@ -59,7 +61,8 @@ fn summary(cuts: [Cut], tensions: [Tension]) -> Text {
   text
 }
 
-// Each of these lines can stand in the file, in place of its knot's `place` line.
+// Each of these lines can stand in the file, in place of its knot's `place` line. So they're at the
+// plan's size, like the file's other positions.
 pub fn knot_lines(placed: Map<Text, Point>) -> Text {
   if placed.is_empty() { return "" }
   var text = "\n"

@@ -13,6 +13,10 @@ pub type Allowance = Millimetres where 0 <= it <= 100_000
 // How much pull a point on the kite should take, relative to the others.
 pub type Load = Int where 1 <= it <= 1000
 
+// How many times as large as its plan the bridle is built.
+pub type Scale = Thousandths where 0.1 <= it <= 10
+pub type Thousandths = Decimal(3)
+
 pub type Role = attachment | knot
 
 // A named point that legs can be tied to.
@@ -36,6 +40,7 @@ pub type Statement =
   | leg(NamedEnd, NamedEnd)
   | mirror
   | load(point: Text, Load)
+  | scale(Scale)
 
 table Keyword | usage: Str {
   angle       | "angle DEGREES"
@@ -47,6 +52,7 @@ table Keyword | usage: Str {
   leg         | "leg POINT:TIE POINT:TIE"
   mirror      | "mirror"
   load        | "load POINT NUMBER"
+  scale       | "scale FACTOR"
 }
 
 // What's wrong with a line, before its number is known.
@@ -86,6 +92,7 @@ fn parse_statement(first_word: Str, operands: [Str]) -> Statement {
     (:leg, [first, second]) => :leg(parse_end(first), parse_end(second))
     (:mirror, []) => :mirror
     (:load, [point, number]) => :load(point, parse_load(point, number))
+    (:scale, [factor]) => :scale(parse_scale(factor))
     else => fail Unreadable { message: "expected \"{keyword.usage}\"" }
   }
 }
@@ -108,6 +115,11 @@ fn parse_allowance(word: Str) -> Allowance {
 fn parse_load(point: Str, word: Str) -> Load {
   if word.to_int() is some(number) and Load.of(number) is some(load) { return load }
   fail Unreadable { message: "\"{word}\" isn't a load for {point}: a whole number from 1 to 1000" }
+}
+
+fn parse_scale(word: Str) -> Scale {
+  if Thousandths.read(word) is some(factor) and Scale.of(factor) is some(scale) { return scale }
+  fail Unreadable { message: "\"{word}\" isn't a scale of 0.1 to 10, in steps of 0.001" }
 }
 
 fn parse_place(role: Role, name: Str, x: Str, y: Str, z: Str) -> Place {

@@ -115,3 +115,13 @@ test "other names can have a control character" {
   line = each("knot a\u{1b} 0 0 0", "attach a\u{1b} 0 0 0", "allowance a\u{1b} 5")
   expect complaint(line) == "accepted"
 }
+
+expect parse("scale 0.1\nscale 10\nscale 1.2340")
+  == [(1, :scale(0.1)), (2, :scale(10)), (3, :scale(1.234))]
+
+expect complaint("scale 1 2") == "expected \"scale FACTOR\""
+
+test "a scale is checked, and never rounded" {
+  word = each("0", "0.099", "10.001", "-2", "1.0001", "0.09999", "1e300", "nan", "150%", "3/2")
+  expect complaint("scale {word}") == "\"{word}\" isn't a scale of 0.1 to 10, in steps of 0.001"
+}

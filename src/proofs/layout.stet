@@ -42,6 +42,7 @@ spec fn has_recorded(draft: Draft, statement: Statement) -> Bool {
     :angle(_) => draft.angle is not none
     :tow_knot(_) => draft.tow_knot is not none
     :mirror => draft.mirror_line is not none
+    :scale(_) => draft.scale_line is not none
     :tie(tie) => draft.ties.has(tie.name)
     :place(place) => is_listed(place, draft.places)
     :placed_knot(_) => false

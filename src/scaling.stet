@@ -1,0 +1,50 @@
+// Builds a plan at another size, by multiplying the positions in its file as its maker would.
+import ./geometry { Coordinate, Point }
+import ./statements { Mistake, Place, Scale, Statement }
+
+// Returns 1 if the file has no `scale` line. The layout module refuses a second one.
+pub fn scale_of(file: [(Int, Statement)]) -> Scale {
+  for (_, statement) in file {
+    if statement is :scale(scale) { return scale }
+  }
+
+  1
+}
+
+// Multiplies the position on each `attach` and `knot` line.
+pub fn scale_points(take file: List<(Int, Statement)>, scale: Scale) -> List<(Int, Statement)> {
+  is_mirrored = file.any(entry => entry.1 is :mirror)
+  for edit entry in file {
+    :place(place) = entry.1 else continue
+    position = scale_point(place.position, scale) else {
+      message = "{place.name} is more than 100000 mm from the origin on one axis"
+      fail Mistake { line: entry.0, message }
+    }
+
+    if is_mirrored and place.position.x > 0 and position.x == 0 {
+      message = "{place.name} shrinks to x = 0, where it would lose its image"
+      fail Mistake { line: entry.0, message }
+    }
+
+    entry.1 = :place(Place { ..place, position })
+  }
+
+  file
+}
+
+// Returns none if the point ends up beyond the limit on positions.
+fn scale_point(point: Point, scale: Scale) -> Point? {
+  Point {
+    x: try scale_coordinate(point.x, scale),
+    y: try scale_coordinate(point.y, scale),
+    z: try scale_coordinate(point.z, scale),
+  }
+}
+
+// Halves go away from zero, which treats both sides of the kite alike.
+fn scale_coordinate(coordinate: Coordinate, scale: Scale) -> Coordinate? {
+  Coordinate.of(try coordinate.mul_div(scale.units, 1000, :half_up))
+}
+
+// Names the scale, in the title or a message.
+pub fn at_scale(scale: Scale) -> Text { "at scale {scale.text().without_trailing_zeros()}" }
