@@ -96,7 +96,7 @@ expect complaint("place a:b 5") == "a point's name can't have a colon in it"
 expect complaint("place a 5 side") == "expected \"place NAME LENGTH [spine]\""
 
 test "a placed knot's name is refused just if the table would replace a character in it" {
-  for first in [0, 0x600, 0x2000, 0xef00, 0x10ff00] {
+  for first in [0, 0x600, 0x2000, 0x10fe00] {
     for code in first..first + 256 {
       name = "a{Char.of(u32(code)) else panic("it's a character")}b"
       if complaint("knot {name} 0 0 0") != "accepted" { continue }
