@@ -529,3 +529,26 @@ test "a mistake in scaling exits with 2" with scenarios {
       == refusal(2, ["line 8: at scale 0.1, both ends of this leg are in the same place"])
   })
 }
+
+test "a scaled bridle's knot lines are at the plan's size, and so give the same list"
+    with scenarios {
+  (plan, plan_list) =
+    each((rokkaku, rokkaku_list), (delta, delta_list), (ladder, ladder_list), (yoke, yoke_list))
+  (_, some(knots)) = plan_list.cut_text("\nknot ") else panic("it has placed knots")
+  input = "{plan}\nscale {each("0.333", "2.5")}"
+  others = input.lines().filter(line => not line.starts_with("place ")).join("\n")
+  with_tool(() => {
+    list = run_command("-", input: "{others}\nknot {knots}").stdout
+    expect run_command("-", input: input) == CommandResult { stdout: "{list}\nknot {knots}" }
+  })
+}
+
+// Rounding straightens the first leg, and leans the second too far.
+test "a knot is judged at the new size, and not at the plan's" with scenarios {
+  (knot, before, after) = each(("0.004 0.1", 1, 0), ("0.005 0.6", 0, 1))
+  plan = "angle 90\nline tow\nallowance k 10\nattach a 0 0 0\nknot tow 0 {knot}\nleg tow:k a:k"
+  with_tool(() => {
+    expect run_command("-", input: plan).exit_code == before
+    expect run_command("-", input: "{plan}\nscale 0.1").exit_code == after
+  })
+}

@@ -44,3 +44,9 @@ sed -e 's/^knot k0 .*/place k0 100000/' -e 's/^knot \(k[0-9]*\) .*/place \1 2/' 
 grep -qx '50,*000 legs, 1100000.0 mm of cord in all' out
 [ "$(grep -c '^knot ' out)" = 50000 ]
 [ "$(tail -n 1 out)" = 'knot k49999 0.000 0.000 2.000' ]
+
+# The same at a quarter of the size. The allowances and the knot lines don't change.
+echo 'scale 0.25' >> placed
+"$PROGRAM" placed > out
+grep -qx '50,*000 legs, 1025000.0 mm of cord in all' out
+[ "$(tail -n 1 out)" = 'knot k49999 0.000 0.000 2.000' ]
