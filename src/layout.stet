@@ -5,7 +5,7 @@ import ./geometry { Point }
 import ./mirroring { is_place_image }
 import ./placement
 import ./placing
-import ./reading { has_nothing_twice, is_reading_of, is_reading_once_placed }
+import ./reading { has_nothing_twice, is_reading_of, is_reading_once_scaled }
 import ./scaling
 import ./statements { Angle, Load, Mistake, NamedEnd, Place, Scale, Statement, Tie }
 
@@ -83,7 +83,7 @@ type Draft {
 pub fn parse(text: Str) -> Layout {
   claim if succeeds {
     statements.parse(text) returns file
-      and is_reading_once_placed(result, file)
+      and is_reading_once_scaled(result, file)
       and placement.is_placement_for(result.placed, file)
   }
 
@@ -126,7 +126,9 @@ pub fn Layout.of(
   scale: Scale = 1,
 ) -> Layout {
   claim if succeeds {
-    is_reading_of(result, old fixed) and identical(result.placed, old placed)
+    is_reading_of(result, old fixed)
+      and identical(result.placed, old placed)
+      and result.scale == scale
   }
 
   spec file = fixed

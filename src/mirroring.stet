@@ -35,6 +35,12 @@ pub spec fn is_own_image(leg: Leg) -> Bool {
 // Whether `whole` is just the legs of `half` in order, each followed by one image unless it's its
 // own.
 pub spec fn is_completion(whole: [Leg], half: [Leg]) -> Bool {
+  claim if result {
+    every listed in whole {
+      any original in half { listed == original or is_leg_image(listed, original) }
+    }
+  }
+
   leg = half.last() else return whole.is_empty()
   at = whole.size - if is_own_image(leg) { 1 } else { 2 }
   at >= 0

@@ -1,8 +1,66 @@
 // Says what it means for a layout to be the one that a file describes. Only claims use this.
+import big
 import ./geometry { Point }
 import ./layout { End, Given, Layout, Leg, is_tied_to }
 import ./mirroring { is_completion, is_place_image }
-import ./statements { Load, NamedEnd, Place, Statement, Tie }
+import ./statements { Load, NamedEnd, Place, Scale, Statement, Tie }
+
+// Whether the layout is the one that the file would describe, if its placed knots were fixed, and
+// then every position were multiplied by hand.
+pub spec fn is_reading_once_scaled(layout: Layout, file: [(Int, Statement)]) -> Bool {
+  is_scale_of(layout.scale, file)
+    and any fixed: List<(Int, Statement)>, scaled: List<(Int, Statement)> {
+      has_knots_fixed(fixed, file, layout.placed)
+        and has_points_scaled(scaled, fixed, layout.scale)
+        and is_reading_of(layout, scaled)
+    }
+}
+
+// Whatever the scale, each end has an allowance just as the file gives it.
+pub proof fn allowances_are_never_scaled(layout: Layout, file: [(Int, Statement)]) {
+  require is_reading_once_scaled(layout, file)
+  claim every leg in layout.legs {
+    gives_tie(file, leg.first.tie) and gives_tie(file, leg.second.tie)
+  }
+}
+
+pub spec fn is_scale_of(scale: Scale, file: [(Int, Statement)]) -> Bool {
+  (any entry in file { entry.1 is :scale(given) and given == scale })
+    or (scale == 1 and every entry in file { entry.1 is not :scale(_) })
+}
+
+// Whether `scaled` is the plan with its positions multiplied, and nothing else changed.
+pub spec fn has_points_scaled(
+  scaled: [(Int, Statement)],
+  plan: [(Int, Statement)],
+  scale: Scale,
+) -> Bool {
+  scaled.size == plan.size and every i in 0..plan.size {
+    scaled[i].0 == plan[i].0 and is_scaled_as(scaled[i].1, plan[i].1, scale, says_mirror(plan))
+  }
+}
+
+// With `mirror`, a point is on the spine at both sizes or at neither, so no image is lost.
+pub spec fn is_scaled_as(
+  scaled: Statement,
+  written: Statement,
+  scale: Scale,
+  is_mirrored: Bool,
+) -> Bool {
+  :place(given) = written else return identical(scaled, written)
+  scaled is :place(place)
+    and place.name == given.name
+    and place.role == given.role
+    and is_multiple(place.position, given.position, scale)
+    and if is_mirrored { (place.position.x == 0) == (given.position.x == 0) }
+}
+
+// Whether `scaled` is `point` times `scale`, to the nearest micrometre, halves away from zero.
+pub spec fn is_multiple(scaled: Point, point: Point, scale: Scale) -> Bool {
+  big.is_rounded_quotient(scaled.x, point.x * scale.units, 1000, :half_up)
+    and big.is_rounded_quotient(scaled.y, point.y * scale.units, 1000, :half_up)
+    and big.is_rounded_quotient(scaled.z, point.z * scale.units, 1000, :half_up)
+}
 
 // Whether the layout is the one that the file would describe, if each of its `place` lines were a
 // `knot` line with the layout's position for that knot.

@@ -1,9 +1,12 @@
 // Builds a plan at another size, by multiplying the positions in its file as its maker would.
-import ./geometry { Coordinate, Point }
+import ./geometry { Coordinate, Point, are_opposite }
+import ./reading { is_multiple }
 import ./statements { Mistake, Place, Scale, Statement }
 
 // Returns 1 if the file has no `scale` line. The layout module refuses a second one.
 pub fn scale_of(file: [(Int, Statement)]) -> Scale {
+  claim reading.is_scale_of(result, file)
+
   for (_, statement) in file {
     if statement is :scale(scale) { return scale }
   }
@@ -13,6 +16,8 @@ pub fn scale_of(file: [(Int, Statement)]) -> Scale {
 
 // Multiplies the position on each `attach` and `knot` line.
 pub fn scale_points(take file: List<(Int, Statement)>, scale: Scale) -> List<(Int, Statement)> {
+  claim if succeeds { reading.has_points_scaled(result, old file, scale) }
+
   is_mirrored = file.any(entry => entry.1 is :mirror)
   for edit entry in file {
     :place(place) = entry.1 else continue
@@ -21,7 +26,7 @@ pub fn scale_points(take file: List<(Int, Statement)>, scale: Scale) -> List<(In
       fail Mistake { line: entry.0, message }
     }
 
-    if is_mirrored and place.position.x > 0 and position.x == 0 {
+    if is_mirrored and place.position.x != 0 and position.x == 0 {
       message = "{place.name} shrinks to x = 0, where it would lose its image"
       fail Mistake { line: entry.0, message }
     }
@@ -34,6 +39,8 @@ pub fn scale_points(take file: List<(Int, Statement)>, scale: Scale) -> List<(In
 
 // Returns none if the point ends up beyond the limit on positions.
 fn scale_point(point: Point, scale: Scale) -> Point? {
+  claim every scaled: Point { (result == scaled) == is_multiple(scaled, point, scale) }
+
   Point {
     x: try scale_coordinate(point.x, scale),
     y: try scale_coordinate(point.y, scale),
@@ -44,6 +51,14 @@ fn scale_point(point: Point, scale: Scale) -> Point? {
 // Halves go away from zero, which treats both sides of the kite alike.
 fn scale_coordinate(coordinate: Coordinate, scale: Scale) -> Coordinate? {
   Coordinate.of(try coordinate.mul_div(scale.units, 1000, :half_up))
+}
+
+// Rounding never makes a kite lopsided.
+pub proof fn images_stay_opposite(a: Point, b: Point, scale: Scale) {
+  require are_opposite(a, b)
+  claim if scale_point(a, scale) is some(scaled) {
+    scale_point(b, scale) is some(image) and are_opposite(scaled, image)
+  }
 }
 
 // Names the scale, in the title or a message.
