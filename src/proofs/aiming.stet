@@ -17,7 +17,7 @@ proof fn never_half(n: Int, length: Int, x: Int, y: Int, z: Int) {
   fours = a * a + a * i + b * b + b * j + c * c + c * k
   prove x * x == 4 * (a * a + a * i) + i by { cases i == 0 }
   prove y * y == 4 * (b * b + b * j) + j by { cases j == 0 }
-  prove z * z == 4 * (c * c + c * k) + k by { cases k == 0 }
+  prove z * z == 4 * (c * c + c * k) + k by { cases k == 0 }  // So `sum` is 4 * fours + i + j + k.
   sum = x * x + y * y + z * z
   if i + j + k == 0 {
     never_half(n, length, a, b, c)
