@@ -552,3 +552,52 @@ test "a knot is judged at the new size, and not at the plan's" with scenarios {
     expect run_command("-", input: "{plan}\nscale 0.1").exit_code == after
   })
 }
+
+// A spar that's held at its middle and both tips, so both of tow's legs lie along the flying line.
+const spar = """
+  line tow
+  mirror
+  allowance k 10
+  attach mid 0 0 0
+  attach tip 500 0 0
+  leg tow:k mid:k
+  leg tow:k fork:k
+  leg fork:k tip:k
+  """
+
+fn spar_list(angle: Str) -> Text {
+  """
+    Cutting list for a flying angle of {angle} degrees, in mm
+
+    From  To       Cut    Span  First end  Second end    Pull
+    tow   mid   1520.0  1500.0  +10.0 k    +10.0 k     ~50.0%
+    tow   fork   720.0   700.0  +10.0 k    +10.0 k     ~50.0%
+    fork  tip    963.4   943.4  +10.0 k    +10.0 k     ~29.5%
+    fork  tip'   963.4   943.4  +10.0 k    +10.0 k     ~29.5%
+
+    4 legs, 4166.8 mm of cord in all
+    ~ is one of many ways to share the pull. Small errors in length will change it.
+
+    """
+}
+
+test "placed knots whose legs are in line hold at every angle" with scenarios {
+  placed = "{spar}\nplace tow 1500\nplace fork 700 spine"
+  with_tool(() => {
+    expect run_command("-", input: "angle 79\n{placed}") == CommandResult {
+      stdout: "{spar_list("79")}\nknot tow 0.000 286.213 1472.441\nknot fork 0.000 152.647 785.302\n",
+    }
+
+    for angle in 60..=90 {
+      output = run_command("-", input: "angle {angle}\n{placed}").stdout
+      expect output.starts_with(spar_list("{angle}"))
+    }
+  })
+}
+
+test "fixed knots whose legs are nearly in line hold" with scenarios {
+  input = "angle 89.5\n{spar}\nknot tow 0 0 1500\nknot fork 0 0.001 800"
+  with_tool(() => {
+    expect run_command("-", input: input) == CommandResult { stdout: spar_list("89.5") }
+  })
+}
