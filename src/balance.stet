@@ -11,7 +11,7 @@ part proofs/balance
 import ./geometry { Offset }
 import ./statics { takes_share }
 import ./stays { Stay, is_stay }
-import ./support { Force, Load, Support, exact, gives_share, holds, inner }
+import ./support { Force, Load, Support, are_in_line, exact, gives_share, holds, inner }
 
 pub data Tensions {
   shares: List<F64>,  // each leg's tension, as a multiple of the pull on the knot
@@ -78,6 +78,9 @@ pub fn judge(pull: Offset, legs: [Offset]) -> Balance {
     :stayed(stay) => is_stay(stay, legs)
     :unheld => every leg in 0..legs.size { not takes_share(leg, pull, legs) }
   }
+
+  // Legs that are all in line with the pull hold it, however rounding has moved them.
+  claim if are_in_line(legs, pull) { result is :taut(_) }
 
   var tally = Tally.new(pull, legs)
   for i in 0..legs.size {

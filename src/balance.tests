@@ -182,3 +182,30 @@ test "legs that surround a flat knot are refused, however rounding has bent them
     .map(other => other.offset())
   expect judge(line.offset(), legs + [a, b, toward(bend, -a.y - b.y, -a.z - b.z)]) is not :taut(_)
 }
+
+type Stray = Int where -70 <= it <= 70
+type Reach = Int where 1 <= it <= 1000
+data Strand { x: Stray, y: Stray, z: Unit, reach: Reach }
+
+// Each leg strays by less than 100 for every 10,000 or more that it goes away from the pull.
+test "legs that are in line with the pull share it equally, wherever they stray" (
+  line: Cord,
+  pair: [Strand; 2],
+  others: [Strand?; 4],
+) {
+  pull = toward(line.x * 10_000, line.y * 10_000, line.z * 10_000)
+  if pull.is_zero() { return }
+  legs = ([pair[0], pair[1]] + others.filter_map(other => other)).map(leg => {
+    toward((leg.x - pull.x) * leg.reach, (leg.y - pull.y) * leg.reach, (leg.z - pull.z) * leg.reach)
+  })
+
+  share = (1.0 / F64(legs.size)).to_fixed(4)
+  expect verdict(pull, legs) == "{List.filled(legs.size, share).join(" ")}, or others"
+}
+
+test "legs are in line only if each leads away from the pull, to within 1 in 100" {
+  straight = toward(0, 0, -1)
+  expect verdict(outward, [straight, toward(0, 10_000, -999_950)]) == "0.5000 0.5000, or others"
+  expect verdict(outward, [straight, toward(0, 10_000, -999_949)]) == "idle [1]"
+  expect verdict(outward, [straight, toward(0, 0, 1)]) == "idle [1]"
+}

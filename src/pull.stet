@@ -7,6 +7,7 @@ import ./layout { Layout }
 import ./statements { Angle }
 import ./statics { takes_share }
 import ./stays { Stay, is_stay }
+import ./support { are_in_line }
 
 pub data Tension {
   share: F64,       // as a multiple of the flying line's
@@ -78,10 +79,14 @@ pub spec fn is_taut(fork: Fork, angle: Angle) -> Bool {
 }
 
 // Whether the legs that are given as the reason take no share of any exact balance, or pull
-// against each other.
+// against each other. There's no fair reason if the legs are all in line with the pull.
 pub spec fn is_fair(reason: Reason, fork: Fork, angle: Angle) -> Bool {
   legs = along_branches(fork)
-  match reason {
+  is_out_of_line = any pull: Offset {
+    is_pull_on(pull, fork, angle) and not are_in_line(legs, pull)
+  }
+
+  is_out_of_line and match reason {
     :dead_end => legs.is_empty()
     :idle_legs(idle) => not idle.is_empty() and any pull: Offset {
       is_pull_on(pull, fork, angle)

@@ -45,6 +45,16 @@ pub spec fn is_nearly_square(a: Force, b: Force) -> Bool {
   10_000 * inner(a, b) * inner(a, b) <= inner(a, a) * inner(b, b)
 }
 
+// Whether the leg leads straight away from the pull, to within 1 part in 100.
+pub spec fn is_in_line(leg: Force, pull: Force) -> Bool {
+  across = outer(pull, leg)
+  inner(pull, leg) < 0 and 10_000 * inner(across, across) <= inner(pull, pull) * inner(leg, leg)
+}
+
+pub spec fn are_in_line(legs: [Offset], pull: Offset) -> Bool {
+  not legs.is_empty() and every leg in legs { is_in_line(exact(leg), exact(pull)) }
+}
+
 // Whether the knot balances with no leg pushing. Up to 1% of the pull may be left over, but only at
 // right angles to every leg, where it can't make one slack.
 pub spec fn holds(support: Support, pull: Offset, legs: [Offset]) -> Bool {
