@@ -26,6 +26,7 @@ The owner has settled these seven as they were built, and README.md gives each l
 8. A placed knot is where the rules for placing put it, whatever the order of my file's lines.
 9. A scaled bridle has the same cuts as one whose positions I multiplied by hand.
 10. Scaling never changes an allowance.
+11. A knot whose onward legs are all in line with its pull is never refused as slack.
 
 ## Other rules
 - Legs are listed in the file's order, with each added mirror image after its original.

@@ -6,6 +6,9 @@
 // the cube of the number of legs, but it favors no leg, so mirror images get the same tension.
 //
 // The line's pull has to be what tensions the legs, so a knot is also refused if it has a stay.
+//
+// Several legs that are all in line with the pull just share it equally. Their supports would only
+// reflect how their ends were rounded.
 part proofs/balance
 
 import ./geometry { Offset }
@@ -62,12 +65,16 @@ pub spec fn can_be_taut(leg: Int, pull: Offset, legs: [Offset]) -> Bool {
   any found: Support { holds(found, pull, legs) and gives_share(found, leg, pull) }
 }
 
+// Whether each leg can take at least 0.1% of the pull. If they're all in line with it, any one of
+// them could take it all.
+pub spec fn can_each_be_taut(pull: Offset, legs: [Offset]) -> Bool {
+  are_in_line(legs, pull) or every leg in 0..legs.size { can_be_taut(leg, pull, legs) }
+}
+
 // `pull` and `legs` run from the knot to the far end of each cord.
 pub fn judge(pull: Offset, legs: [Offset]) -> Balance {
   claim if result is :taut(_) { can_all_be_taut(pull, legs) }
-  claim if result is :taut(_) {
-    every leg in 0..legs.size { can_be_taut(leg, pull, legs) }
-  }
+  claim if result is :taut(_) { can_each_be_taut(pull, legs) }
 
   // A leg that takes its share of an exact balance is never the reason for a refusal, unless the
   // other legs could balance it by themselves.
@@ -82,9 +89,18 @@ pub fn judge(pull: Offset, legs: [Offset]) -> Balance {
   // Legs that are all in line with the pull hold it, however rounding has moved them.
   claim if are_in_line(legs, pull) { result is :taut(_) }
 
+  if legs.size > 1 and legs.all(leg => support.leads_away(leg, pull)) {
+    proof legs_in_line_balance(pull, legs, legs.size)
+    return :taut(Tensions {
+      shares: List.filled(legs.size, 1.0 / F64(legs.size)),
+      is_unique: false,
+    })
+  }
+
   var tally = Tally.new(pull, legs)
   for i in 0..legs.size {
     invariant has_tried(tally.is_taut, i, 0, 0, pull, legs)
+    invariant if i > 0 and are_in_line(legs, pull) { tally.is_taut[0] }
 
     tally.add(support.by_one(pull, legs, i))
     for j in 0..i {

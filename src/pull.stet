@@ -1,5 +1,5 @@
 // Follows the flying line's pull through every knot to the kite.
-import ./balance { can_all_be_taut, can_be_taut }
+import ./balance { can_all_be_taut, can_each_be_taut }
 import ./branching { Fork, are_forks_of }
 import ./drift { Drift }
 import ./geometry { Offset, Point, Vector, is_line_direction }
@@ -72,9 +72,7 @@ pub spec fn is_blamed(fork: Fork, faults: [Fault]) -> Bool {
 pub spec fn is_taut(fork: Fork, angle: Angle) -> Bool {
   legs = along_branches(fork)
   any pull: Offset {
-    is_pull_on(pull, fork, angle)
-      and can_all_be_taut(pull, legs)
-      and every leg in 0..legs.size { can_be_taut(leg, pull, legs) }
+    is_pull_on(pull, fork, angle) and can_all_be_taut(pull, legs) and can_each_be_taut(pull, legs)
   }
 }
 
@@ -82,8 +80,8 @@ pub spec fn is_taut(fork: Fork, angle: Angle) -> Bool {
 // against each other. There's no fair reason if the legs are all in line with the pull.
 pub spec fn is_fair(reason: Reason, fork: Fork, angle: Angle) -> Bool {
   legs = along_branches(fork)
-  is_out_of_line = any pull: Offset {
-    is_pull_on(pull, fork, angle) and not are_in_line(legs, pull)
+  is_out_of_line = every pull: Offset {
+    if is_pull_on(pull, fork, angle) { not are_in_line(legs, pull) }
   }
 
   is_out_of_line and match reason {

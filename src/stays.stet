@@ -15,7 +15,7 @@ pub spec fn is_stay(stay: Stay, legs: [Offset]) -> Bool {
 }
 
 pub fn find(pull: Offset, legs: [Offset]) -> Stay? {
-  claim if result is some(stay) { is_stay(stay, legs) }
+  claim if result is some(stay) { is_stay(stay, legs) and dot(legs[stay.leg], pull) >= 0 }
 
   for leg, offset in legs {
     // Legs that cancel can't all lean away from the pull, so only the others need to be tried.

@@ -154,12 +154,12 @@ pub fn by_one(pull: Offset, legs: [Offset], i: Size) -> Support? {
   require i < legs.size
   claim if result is some(found) { holds(found, pull, legs) }
   claim if statics.takes_it_all(i, pull, legs) { gives_share(result, i, pull) }
+  claim if legs.size == 1 and are_in_line(legs, pull) { gives_share(result, i, pull) }
 
   a = legs[i]
   weight = -dot(pull, a)
   proof one_takes_it_all(pull, a)
-  if weight <= 0 { return none }
-  if not is_near_line(pull, a) or legs.any(leg => not is_unaffected(leg, pull, a)) { return none }
+  if not leads_away(a, pull) or legs.any(leg => not is_unaffected(leg, pull, a)) { return none }
   support = Support { pull_weight: dot(a, a), loads: [Load { leg: i, offset: a, weight }] }
 
   spec rest = leftover(support, pull)
@@ -188,13 +188,14 @@ fn is_unaffected(leg: Offset, pull: Offset, line: Offset) -> Bool {
     is_nearly_square(exact(leg), across_line(exact(pull), exact(line)))
   }
 
-  claim if statics.is_zero(outer(exact(pull), exact(line))) { result }
+  claim if leg == line or statics.is_zero(outer(exact(pull), exact(line))) { result }
 
   (pull_across, leg_across) = (cross(line, pull), cross(line, leg))
   slackening = dot(leg_across, pull_across)
   lengths = dot(leg, leg) * dot(line, line)
   swing = dot(pull_across, pull_across)
   prove if statics.is_zero(outer(exact(pull), exact(line))) { pull_across.is_zero() }
+  prove if leg == line { leg_across.is_zero() }
   prove if pull_across.is_zero() { slackening == 0 and swing == 0 }
   is_square = is_within_tolerance(slackening, lengths, swing)
   proof square_across_line(
@@ -217,9 +218,16 @@ pub fn is_near_plane(offset: Offset, normal: Vector) -> Bool {
   is_within_tolerance(dot(offset, normal), dot(offset, offset), dot(normal, normal))
 }
 
-fn is_near_line(offset: Offset, line: Offset) -> Bool {
-  across = cross(offset, line)
-  dot(across, across) <= dot(offset, offset) * dot(line, line) / (tolerance * tolerance)
+// Whether the leg leads straight away from the pull, to within the tolerance.
+pub fn leads_away(leg: Offset, pull: Offset) -> Bool {
+  claim result == is_in_line(exact(leg), exact(pull))
+
+  across = cross(pull, leg)
+  (swing, lengths) = (dot(across, across), dot(pull, pull) * dot(leg, leg))
+  proof has_length(exact(across))
+  prove exact(across) == outer(exact(pull), exact(leg))
+  proof small_across_line(exact(pull), exact(leg), exact(across), swing, lengths)
+  dot(pull, leg) < 0 and swing <= lengths / (tolerance * tolerance)
 }
 
 // Whether two vectors are nearly at right angles, given their dot product and squared lengths.

@@ -6,7 +6,9 @@ spec fn blended(blend: Blend, found: Support) -> Blend {
 }
 
 proof fn blending_keeps_balance(blend: Blend, found: Support, pull: Offset, legs: [Offset]) {
-  require blend.pull_weight >= 0 and cancels(blend, pull, legs) and holds(found, pull, legs)
+  require blend.pull_weight >= 0 and cancels(blend, pull, legs)
+  require found.pull_weight > 0
+  require cancels(Blend { pull_weight: found.pull_weight, loads: found.loads }, pull, legs)
   claim cancels(blended(blend, found), pull, legs)
 
   spec a = net_force(blend, pull)
@@ -20,6 +22,37 @@ proof fn blending_keeps_balance(blend: Blend, found: Support, pull: Offset, legs
     found.pull_weight,
     inner(exact(pull), exact(pull)),
   )
+}
+
+// One leg takes the part of the pull that lies along it.
+spec fn alone(leg: Size, offset: Offset, pull: Offset) -> Support {
+  Support {
+    pull_weight: geometry.dot(offset, offset),
+    loads: [Load { leg, offset, weight: -geometry.dot(pull, offset) }],
+  }
+}
+
+// The sum of those for the first `count` legs.
+spec fn each_alone(pull: Offset, legs: [Offset], count: Size) -> Blend {
+  if count == 0 or count > legs.size { return Blend { pull_weight: 0, loads: [] } }
+  blended(each_alone(pull, legs, count - 1), alone(count - 1, legs[count - 1], pull))
+}
+
+proof fn legs_in_line_balance(pull: Offset, legs: [Offset], count: Size) {
+  require are_in_line(legs, pull) and count <= legs.size
+
+  spec blend = each_alone(pull, legs, count)
+  claim blend.pull_weight >= count and cancels(blend, pull, legs)
+  claim every leg in 0..count { pulls_on(blend.loads, leg) }
+
+  if count > 0 {
+    spec offset = legs[count - 1]
+    spec last = alone(count - 1, offset, pull)
+    legs_in_line_balance(pull, legs, count - 1)
+    support.has_length(exact(offset))
+    support.little_is_left_across_line(exact(pull), exact(offset), support.leftover(last, pull))
+    blending_keeps_balance(each_alone(pull, legs, count - 1), last, pull, legs)
+  }
 }
 
 // If `a` is within 1% of m times a length, and `b` of n times it, their sum is of m + n times it.

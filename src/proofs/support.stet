@@ -40,11 +40,11 @@ proof fn little_is_left_across_plane(pull: Force, normal: Force, rest: Force, we
 }
 
 // What one leg leaves over is the part of the pull that's at right angles to it.
-spec fn across_line(pull: Force, a: Force) -> Force {
+pub spec fn across_line(pull: Force, a: Force) -> Force {
   plus(scaled(inner(a, a), pull), scaled(-inner(pull, a), a))
 }
 
-proof fn little_is_left_across_line(pull: Force, a: Force, rest: Force) {
+pub proof fn little_is_left_across_line(pull: Force, a: Force, rest: Force) {
   require 10_000 * inner(outer(pull, a), outer(pull, a)) <= inner(pull, pull) * inner(a, a)
   require rest == across_line(pull, a)
   claim 10_000 * inner(rest, rest) <= inner(a, a) * inner(a, a) * inner(pull, pull)
@@ -75,8 +75,25 @@ proof fn square_across_line(
   require lengths == inner(leg, leg) * inner(a, a) and swing == inner(pull_across, pull_across)
   require is_square == (10_000 * part * part <= lengths * swing)
   claim if is_square { is_nearly_square(leg, across_line(pull, a)) }
+  claim if statics.is_zero(leg_across) { part == 0 and is_square }
 
   measure_across_line(pull, a, leg)
+  has_length(leg)
+  has_length(a)
+  has_length(pull_across)
+  mul_monotonic(0, inner(leg, leg), inner(a, a))
+  mul_monotonic(0, lengths, swing)
+}
+
+proof fn small_across_line(pull: Force, leg: Force, across: Force, swing: Int, lengths: Int) {
+  require across == outer(pull, leg) and swing == inner(across, across)
+  require lengths == inner(pull, pull) * inner(leg, leg)
+  claim lengths >= 0
+  claim is_in_line(leg, pull) == (inner(pull, leg) < 0 and 10_000 * swing <= lengths)
+
+  has_length(pull)
+  has_length(leg)
+  mul_monotonic(0, inner(pull, pull), inner(leg, leg))
 }
 
 // Cramer's rule: in any exact balance, each weight is in proportion to a volume.
@@ -181,9 +198,8 @@ spec fn has_shares_of(
 
 proof fn one_takes_it_all(pull: Offset, a: Offset) {
   spec (p, x) = (exact(pull), exact(a))
-  claim if statics.is_zero(outer(p, x)) and inner(p, x) < 0 {
-    is_enough(-inner(p, x), a, inner(x, x), pull)
-  }
+  claim if statics.is_zero(outer(p, x)) and inner(p, x) < 0 { is_in_line(x, p) }
+  claim if is_in_line(x, p) { is_enough(-inner(p, x), a, inner(x, x), pull) }
 
   prove inner(p, x) * inner(p, x) + inner(outer(p, x), outer(p, x)) == inner(p, p) * inner(x, x)
 }
