@@ -601,3 +601,49 @@ test "fixed knots whose legs are nearly in line hold" with scenarios {
     expect run_command("-", input: input) == CommandResult { stdout: spar_list("89.5") }
   })
 }
+
+fn overload(knot: Str, legs: Str) -> Text {
+  "knot {knot} fails: the {legs} would carry more than 100 times the flying line's pull"
+}
+
+test "a knot that only balances by overloading its legs gets no list" with scenarios {
+  input = "angle 90\nline tow\nallowance k 10\nknot tow 0 0 0\nattach a 400 0 -100.5\n"
+    + "attach b -800 0 201\nattach c 0 500 -1000\nattach d 0 -500 -1000\n"
+    + "leg tow:k a:k\nleg tow:k b:k\nleg tow:k c:k\nleg tow:k d:k\nscale 1.125\n"
+  with_tool(() => {
+    expect run_command("-", input: input) == refusal(1, [overload("tow", "legs to a and b")])
+  })
+}
+
+const nose_and_tail = """
+  angle 90
+  line tow
+  allowance loop 50
+  knot tow 0 0 400
+  attach nose 0 300 0
+  attach tail 0 -300 0
+  leg tow:loop nose:loop
+  leg tail:loop tow:loop
+  """
+
+const strained_list = """
+  Cutting list for a flying angle of 90 degrees, in mm
+
+  From  To       Cut    Span  First end   Second end     Pull
+  tow   nose  1100.0  1000.0  +50.0 loop  +50.0 loop  9998.1%
+  tail  tow   1100.0  1000.0  +50.0 loop  +50.0 loop  9998.1%
+
+  2 legs, 2200.0 mm of cord in all
+
+  """
+
+test "a Pull can be up to 10000.0%, as it's printed" with scenarios {
+  strained = nose_and_tail.replace("400", "5.001")
+  with_tool(() => {
+    expect run_command("-", input: strained.replace("300", "1000"))
+      == CommandResult { stdout: strained_list }
+    expect run_command("-", input: strained.replace("300", "1000.192")).stdout.contains(" 10000.0%")
+    expect run_command("-", input: strained.replace("300", "1000.193"))
+      == refusal(1, [overload("tow", "legs to nose and tail")])
+  })
+}
