@@ -60,6 +60,11 @@ fn print_cutting_list(text: Str) {
       }
   }
 
+  // No Pull would round to more than 10000.0%.
+  claim before report.cutting_list(_, _, pulls) {
+    every tension in pulls { tension.percent() <= 10_000.05 }
+  }
+
   claim io.write_stdout.calls.size <= 1
   claim if succeeds { io.write_stdout returned _ }
   claim never uses Stdout except [io.write_stdout]

@@ -647,3 +647,49 @@ test "a Pull can be up to 10000.0%, as it's printed" with scenarios {
       == refusal(1, [overload("tow", "legs to nose and tail")])
   })
 }
+
+type Onward = Int where 1 <= it <= 4
+type Sideways = Int where 1 <= it <= 400
+data Spread { onward: Onward, sideways: Sideways }
+
+// A point and the leg that reaches it, in micrometres.
+data Reached { y: Int, z: Int, dy: Int, dz: Int, share: F64, is_past_overload: Bool }
+
+// Each knot's two legs lean equally to either side of its pull, so their share follows from the
+// lean alone.
+test "a generated bridle is refused at the first overload on each way to the kite" (
+  spreads: [Spread; 7],
+) with scenarios {
+  var points: List<Reached> = [
+    Reached { y: 0, z: 0, dy: 0, dz: -1, share: 1.0, is_past_overload: false },
+  ]
+  var text = "angle 90\nline p0\nallowance k 0\n", expected = ""
+  for knot, spread in spreads {
+    (from, onward, sideways) = (points[knot], spread.onward, spread.sideways)
+    share = from.share * F64(onward * onward + sideways * sideways).sqrt() / F64(2 * onward)
+    is_past_overload = from.is_past_overload or share > 100.0005
+    if is_past_overload and not from.is_past_overload {
+      expected += "bridle: {overload("p{knot}", "legs to p{points.size} and p{points.size + 1}")}\n"
+    }
+
+    for lean in [-sideways, sideways] {
+      (dy, dz) = (onward * from.dy + lean * from.dz, onward * from.dz - lean * from.dy)
+      text += "leg p{points.size}:k p{knot}:k\n"
+      points.push(Reached { y: from.y + dy, z: from.z + dz, dy, dz, share, is_past_overload })
+    }
+  }
+
+  for index, point in points {
+    keyword = if index < spreads.size { "knot" } else { "attach" }
+    text += "{keyword} p{index} 0 {point.y}e-3 {point.z}e-3\n"
+  }
+
+  with_tool(() => {
+    outcome = run_command("-", input: text)
+    if expected.is_empty() {
+      expect outcome.exit_code == 0
+    } else {
+      expect outcome == CommandResult { exit_code: 1, stderr: expected }
+    }
+  })
+}

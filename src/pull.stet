@@ -14,6 +14,10 @@ pub data Tension {
   is_unique: Bool,  // If not, this is one of many ways to share the pull.
 }
 
+// The number in the Pull column, before it's rounded to a tenth. Mirror images can differ in a
+// float's last bits, which mustn't round them in opposite ways.
+pub fn Tension.percent(self) -> F64 { (@share * 1e9).round() / 1e7 }
+
 // Legs are given by their positions among the fork's branches.
 pub type Reason = dead_end | idle_legs(List<Size>) | stayed(Stay) | drifts(Drift)
 

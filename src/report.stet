@@ -101,9 +101,7 @@ fn row(leg: Leg, cut: Cut, tension: Tension) -> List<Text> {
 fn allowance(end: End) -> Text { "+{end.tie.allowance} {end.tie.name}" }
 
 fn percentage(tension: Tension) -> Text {
-  // Mirror images can differ in a float's last bits, which mustn't round them in opposite ways.
-  percent = (tension.share * 1e9).round() / 1e7
-  "{if tension.is_unique { "" } else { "~" }}{tenths(percent)}%"
+  "{if tension.is_unique { "" } else { "~" }}{tenths(tension.percent())}%"
 }
 
 // Writes a positive number, which is never shown as zero.
