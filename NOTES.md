@@ -5,19 +5,18 @@
   `scale` line is still in the file when that line is pasted back, so a position at the new size would
   be scaled twice, and break rule 7.
 
-The owner has settled these seven as they were built, and README.md gives each limit:
+The owner has settled these six as they were built, and README.md gives each limit:
 - Knots can't be cross-linked.
 - Mirror-image legs whose allowances add up differently are refused.
 - A knot with a stay is refused.
 - The 0.57 degrees of tolerance is for each knot alone.
 - A slightly bent fan gets no more tolerance.
-- There's no most that a leg may carry.
 - With `mirror`, only x = 0 is on the spine.
 
 ## Rules that must always hold
 1. I get a cutting list only if every knot can balance with every one of its legs pulling.
 2. If a knot can't, I'm told which knot and why, and no lengths are printed.
-3. A knot where the line's pull can keep every leg taut isn't turned away.
+3. A knot where the line's pull can keep every leg taut isn't turned away, except to keep rule 12.
 4. Every leg is on the list once, and its length is its span plus one allowance for each of its two
    ends.
 5. Mirror-image legs come out the same length.
@@ -27,11 +26,12 @@ The owner has settled these seven as they were built, and README.md gives each l
 9. A scaled bridle has the same cuts as one whose positions I multiplied by hand.
 10. Scaling never changes an allowance.
 11. A knot whose onward legs are all in line with its pull is never refused as slack.
+12. No cutting list has a Pull above 10000.0%.
 
 ## Other rules
 - Legs are listed in the file's order, with each added mirror image after its original.
-- Every failing knot is reported, starting from the flying line. Only the first mistake in a file is,
-  and then no knots are judged.
+- Every failing knot is reported, starting from the flying line, whether it's slack or overloaded. Only
+  the first mistake in a file is, and then no knots are judged.
 - These are mistakes in the file: anything that's given twice, a point with no leg, a leg of no length,
   a leg with both ends on the kite, a knot that no cord joins to the flying line, a flying line that's
   tied straight to the kite, and a colon in a point's name. An unused allowance isn't.

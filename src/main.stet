@@ -6,6 +6,7 @@ import io
 import ./branching
 import ./cutting
 import ./layout
+import ./overload { Overloaded }
 import ./pull { Unbalanced }
 import ./report
 import ./statements { Mistake }
@@ -39,7 +40,7 @@ data Options {
 
 Options is cli.Cli { file as "FILE" }
 
-const exit_unbalanced: u8 = 1
+const exit_knot_fails: u8 = 1
 const exit_bad_input: u8 = 2
 const exit_output_lost: u8 = 3
 
@@ -73,6 +74,7 @@ fn print_cutting_list(text: Str) {
   forks = branching.find_forks(bridle)
   cuts = cutting.cut_legs(bridle.legs)
   tensions = pull.follow(bridle, forks)
+  overload.check(forks, tensions)
   io.write_stdout(report.cutting_list(bridle, cuts, tensions)) catch cause {
     fail OutputLost { cause }
   }
@@ -107,7 +109,11 @@ fn main() -> u8 {
       }
       Unbalanced(unbalanced) => {
         for fault in unbalanced.faults { complain(report.fault(fault)) }
-        return exit_unbalanced
+        return exit_knot_fails
+      }
+      Overloaded(overloaded) => {
+        for knot in overloaded.knots { complain(report.overloaded_knot(knot)) }
+        return exit_knot_fails
       }
       OutputLost(lost) => {
         complain("the cutting list is incomplete: {lost.cause}")

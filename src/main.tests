@@ -602,7 +602,7 @@ test "fixed knots whose legs are nearly in line hold" with scenarios {
   })
 }
 
-fn overload(knot: Str, legs: Str) -> Text {
+fn too_much_pull(knot: Str, legs: Str) -> Text {
   "knot {knot} fails: the {legs} would carry more than 100 times the flying line's pull"
 }
 
@@ -611,7 +611,7 @@ test "a knot that only balances by overloading its legs gets no list" with scena
     + "attach b -800 0 201\nattach c 0 500 -1000\nattach d 0 -500 -1000\n"
     + "leg tow:k a:k\nleg tow:k b:k\nleg tow:k c:k\nleg tow:k d:k\nscale 1.125\n"
   with_tool(() => {
-    expect run_command("-", input: input) == refusal(1, [overload("tow", "legs to a and b")])
+    expect run_command("-", input: input) == refusal(1, [too_much_pull("tow", "legs to a and b")])
   })
 }
 
@@ -644,7 +644,17 @@ test "a Pull can be up to 10000.0%, as it's printed" with scenarios {
       == CommandResult { stdout: strained_list }
     expect run_command("-", input: strained.replace("300", "1000.192")).stdout.contains(" 10000.0%")
     expect run_command("-", input: strained.replace("300", "1000.193"))
-      == refusal(1, [overload("tow", "legs to nose and tail")])
+      == refusal(1, [too_much_pull("tow", "legs to nose and tail")])
+  })
+}
+
+test "only the overloaded legs are named, and only once every knot balances" with scenarios {
+  // The legs carry 100.004 and 99.999 times the line's pull.
+  input = nose_and_tail.replace("0 300 0", "0 999.99 390").replace("0 -300 0", "0 -300 400")
+  with_tool(() => {
+    expect run_command("-", input: input) == refusal(1, [too_much_pull("tow", "leg to nose")])
+    expect run_command("-", input: input.replace("attach tail", "knot tail"))
+      == refusal(1, ["knot tail fails: no leg leads on from it toward the kite"])
   })
 }
 
@@ -669,7 +679,7 @@ test "a generated bridle is refused at the first overload on each way to the kit
     share = from.share * F64(onward * onward + sideways * sideways).sqrt() / F64(2 * onward)
     is_past_overload = from.is_past_overload or share > 100.0005
     if is_past_overload and not from.is_past_overload {
-      expected += "bridle: {overload("p{knot}", "legs to p{points.size} and p{points.size + 1}")}\n"
+      expected += "bridle: {too_much_pull("p{knot}", "legs to p{points.size} and p{points.size + 1}")}\n"
     }
 
     for lean in [-sideways, sideways] {

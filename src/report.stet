@@ -1,8 +1,10 @@
 // Words the cutting list, and the reasons for refusing one.
 import unicode { Align }
+import ./branching { Fork }
 import ./cutting { Cut }
 import ./geometry { Point }
 import ./layout { End, Layout, Leg }
+import ./overload { Overload }
 import ./pull { Fault, Tension }
 import ./scaling
 import ./statements { ExactMillimetres, Mistake }
@@ -116,14 +118,15 @@ pub fn mistake(found: Mistake) -> Text {
 pub fn fault(found: Fault) -> Text {
   why = match found.reason {
     :dead_end => "no leg leads on from it toward the kite"
-    :idle_legs(idle) => "its other legs take all the pull, so {legs_to(found, idle)} would be slack"
-    :stayed(stay) => "{legs_to(found, [stay.leg])} pulls back against"
-      + " {legs_to(found, stay.opponents())}, so the line can't keep them all taut"
+    :idle_legs(idle) =>
+      "its other legs take all the pull, so {legs_to(found.fork, idle)} would be slack"
+    :stayed(stay) => "{legs_to(found.fork, [stay.leg])} pulls back against"
+      + " {legs_to(found.fork, stay.opponents())}, so the line can't keep them all taut"
     :drifts(drift) => {
       effect = if drift.slack_legs.is_empty() {
         "swing toward {drift.heading()}"
       } else {
-        "move toward {drift.heading()}, and {legs_to(found, drift.slack_legs)} would go slack"
+        "move toward {drift.heading()}, and {legs_to(found.fork, drift.slack_legs)} would go slack"
       }
 
       "the pull is {tenths(drift.degrees)} degrees outside what its legs can hold, so it would {effect}"
@@ -133,8 +136,13 @@ pub fn fault(found: Fault) -> Text {
   "knot {found.fork.knot.name} fails: {why}"
 }
 
-fn legs_to(found: Fault, branches: [Size]) -> Text {
-  names = branches.map(index => found.fork.branches[index].far_end.name)
+pub fn overloaded_knot(found: Overload) -> Text {
+  "knot {found.fork.knot.name} fails: {legs_to(found.fork, found.legs)} would carry"
+    + " more than 100 times the flying line's pull"
+}
+
+fn legs_to(fork: Fork, branches: [Size]) -> Text {
+  names = branches.map(index => fork.branches[index].far_end.name)
   last = names.last() else panic("a fault names at least one leg")
   if names.size == 1 { return "the leg to {last}" }
   "the legs to {names[..names.size - 1].join(", ")} and {last}"

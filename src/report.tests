@@ -14,6 +14,16 @@ test "a taut leg's pull is never shown as zero" {
   expect list_for("b", Tension { share: 0.001, is_unique: true })[3].ends_with("  0.1%")
 }
 
+test "the most that a leg may carry is the most that prints as 10000.0%" {
+  (most, more) = (
+    Tension { share: 100.0005, is_unique: true },
+    Tension { share: 100.000500001, is_unique: true },
+  )
+  expect (percentage(most), percentage(more)) == ("10000.0%", "10000.1%")
+  overload.check([], [most])
+  expect overload.check([], [more]) fails overload.Overloaded { .. }
+}
+
 test "a name can't move the cursor over a length" {
   expect list_for("b\u{1b}[9D", Tension { share: 1.0, is_unique: true })[2..] == [
     "From  To      Cut  Span  First end  Second end    Pull",
