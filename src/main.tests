@@ -703,3 +703,21 @@ test "a generated bridle is refused at the first overload on each way to the kit
     }
   })
 }
+
+const doubled_list = """
+  Cutting list for a flying angle of 90 degrees, at scale 2, in mm
+
+  From  To       Cut    Span  First end   Second end   Pull
+  tow   nose  1100.0  1000.0  +50.0 loop  +50.0 loop  62.5%
+  tail  tow   1100.0  1000.0  +50.0 loop  +50.0 loop  62.5%
+
+  2 legs, 2200.0 mm of cord in all
+
+  """
+
+test "a lone carriage return ends a comment" with scenarios {
+  with_tool(() => {
+    expect run_command("-", input: "{nose_and_tail}\n# bigger\rscale 2\n")
+      == CommandResult { stdout: doubled_list }
+  })
+}
