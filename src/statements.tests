@@ -125,3 +125,38 @@ test "a scale is checked, and never rounded" {
   word = each("0", "0.099", "10.001", "-2", "1.0001", "0.09999", "1e300", "nan", "150%", "3/2")
   expect complaint("scale {word}") == "\"{word}\" isn't a scale of 0.1 to 10, in steps of 0.001"
 }
+
+table Ending          | written: Str {
+  lf                  | "\n"
+  crlf                | "\r\n"
+  cr                  | "\r"
+  next_line           | "\u{85}"
+  line_separator      | "\u{2028}"
+  paragraph_separator | "\u{2029}"
+}
+
+// In UTF-8, Å and … each share some bytes with a line ending.
+table Content | written: Str           | is_statement: Bool {
+  blank       | ""                     | false
+  comment     | "# Å…\u{b}\u{c}mirror" | false
+  statement   | "mirror"               | true
+  both        | "mirror # it"          | true
+}
+
+test "every line is read and counted, whatever mix of endings a file has" (
+  lines: List<(Content, Ending)>,
+  has_byte_order_mark: Bool,
+) {
+  var text = if has_byte_order_mark { "\u{feff}" } else { "" }
+  var expected = List<(Int, Statement)>(), number = 1
+  for (content, ending) in lines {
+    text += content.written
+    if content.is_statement { expected.push((number, :mirror)) }
+    completes_crlf = ending == :lf and text.ends_with("\r")
+    if not completes_crlf { number += 1 }
+    text += ending.written
+  }
+
+  expect parse(text) == expected
+  expect parse("{text}mirror") == expected + [(number, :mirror)]
+}
