@@ -61,7 +61,8 @@ type Unreadable { message: Text }
 // Returns the file's statements, each with its line number.
 pub fn parse(text: Str) -> List<(Int, Statement)> {
   var statements = List<(Int, Statement)>()
-  for index, line in text.lines() {
+  plain = with_line_feeds(text)
+  for index, line in plain.lines() {
     (content, _comment) = line.cut('#')
     words = content.words().list()
     if words.is_empty() { continue }
@@ -73,6 +74,14 @@ pub fn parse(text: Str) -> List<(Int, Statement)> {
   }
 
   statements
+}
+
+// Turns every line ending into LF. CRLF goes first, so that it stays one ending.
+fn with_line_feeds(text: Str) -> Text {
+  var plain = text.replace("\r\n", "\n")
+  for ending in ["\r", "\u{85}", "\u{2028}", "\u{2029}"] { plain = plain.replace(ending, "\n") }
+
+  plain
 }
 
 fn parse_statement(first_word: Str, operands: [Str]) -> Statement {
