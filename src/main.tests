@@ -721,3 +721,30 @@ test "a lone carriage return ends a comment" with scenarios {
       == CommandResult { stdout: doubled_list }
   })
 }
+
+test "a Hebrew name is kept from swapping the columns after it" with scenarios {
+  (nose, tail) = ("\u{5d0}\u{5e3}", "\u{5d6}\u{5e0}\u{5d1}")
+  list = """
+    Cutting list for a flying angle of 90 degrees, in mm
+
+    From  To     Cut   Span  First end   Second end   Pull
+    tow   \u{200e}{nose}\u{200e}   600.0  500.0  +50.0 loop  +50.0 loop  62.5%
+    \u{200e}{tail}\u{200e}   tow  600.0  500.0  +50.0 loop  +50.0 loop  62.5%
+
+    2 legs, 1200.0 mm of cord in all
+
+    """
+  with_tool(() => {
+    expect run_command("-", input: nose_and_tail.replace("nose", nose).replace("tail", tail))
+      == CommandResult { stdout: list }
+  })
+}
+
+test "messages and knot lines get no marks of direction" with scenarios {
+  input = nose_and_tail.replace("knot tow 0 0", "place tow").replace("tow", "\u{5d0}")
+  with_tool(() => {
+    expect run_command("-", input: input).stdout.ends_with("\nknot \u{5d0} 0.000 0.000 400.000\n")
+    expect run_command("-", input: "{nose_and_tail}\nattach \u{5d0} 0 0 0")
+      == refusal(2, ["line 9: no leg is tied to \u{5d0}"])
+  })
+}
