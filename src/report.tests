@@ -38,3 +38,64 @@ test "a placed knot's line has three decimals, and its name as the file gives it
   expect knot_lines(Map.of_pairs([("é", position), ("a\u{200f}", position.mirrored())]))
     == "\nknot é 0.000 -0.001 100000.000\nknot a\u{200f} 0.000 -0.001 100000.000\n"
 }
+
+// A part of a name, and what the table shows for it.
+table Piece      | written: Str | shown: Str  | is_right_to_left: Bool {
+  latin          | "é"          | "é"         | false
+  digit          | "7"          | "7"         | false
+  wide           | "\u{51e7}"   | "\u{51e7}"  | false
+  no_break_space | "\u{a0}"     | "\u{a0}"    | false
+  left_mark      | "\u{200e}"   | ""          | false
+  right_mark     | "\u{200f}"   | ""          | false
+  arabic_mark    | "\u{61c}"    | ""          | false
+  reversal       | "\u{202e}"   | "\u{fffd}"  | false
+  hebrew         | "\u{5d0}"    | "\u{5d0}"   | true
+  vowel_point    | "\u{5b7}"    | "\u{5b7}"   | true
+  adlam          | "\u{1e900}"  | "\u{1e900}" | true
+}
+
+data Name { written: Text, shown: Text, is_right_to_left: Bool }
+
+// The letter keeps each name different from the others.
+fn Name.new(pieces: [Piece?], letter: Str) -> Name {
+  present = pieces.filter_map(piece => piece)
+  Name {
+    written: "{present.map(piece => piece.written).join("")}{letter}",
+    shown: "{present.map(piece => piece.shown).join("")}{letter}",
+    is_right_to_left: present.any(piece => piece.is_right_to_left),
+  }
+}
+
+fn Name.marked(self, suffix: Str = "") -> Text {
+  mark = if @is_right_to_left { "\u{200e}" } else { "" }
+  "{mark}{@shown}{suffix}{mark}"
+}
+
+test "each right-to-left name in the table is between two marks, which take no width" (
+  pieces: [[Piece?; 3]; 3],
+) {
+  (knot, tip, tie) = (Name(pieces[0], "k"), Name(pieces[1], "p"), Name(pieces[2], "t"))
+  bridle = layout.parse(
+    "angle 90\nmirror\nline {knot.written}\nallowance {tie.written} 1\nknot {knot.written} 0 0 4\n"
+      + "attach {tip.written} 3 0 0\nleg {knot.written}:{tie.written} {tip.written}:{tie.written}"
+  )
+  cuts = cutting.cut_legs(bridle.legs)
+  tensions = List.filled(2, Tension { share: 0.625, is_unique: true })
+  lines = cutting_list(bridle, cuts, tensions).lines().map(line => "{line}")
+  for index, suffix in ["", "'"] {
+    line = lines[3 + index]
+    expect line.words().list().join(" ")
+      == "{knot.marked()} {tip.marked(suffix)} 7.0 5.0 +1.0 {tie.marked()} +1.0 {tie.marked()} 62.5%"
+    expect unicode.display_width(line.replace("\u{200e}", "")) == lines[2].size
+  }
+}
+
+test "the right-to-left characters are just those in five ranges" {
+  (first, last) =
+    each((0x590, 0x8ff), (0xfb1d, 0xfdff), (0xfe70, 0xfefc), (0x10800, 0x10fff), (0x1e800, 0x1efff))
+  code = each(first - 1, first, last, last + 1)
+  name = "{Char.of(u32(code)) else panic("it's a character")}"
+  line = list_for(name, Tension { share: 1.0, is_unique: true })[3]
+  expect line.words().list()[1]
+    == if first <= code <= last { "\u{200e}{name}\u{200e}" } else { name }
+}
