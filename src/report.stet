@@ -35,14 +35,16 @@ pub fn cutting_list(layout: Layout, cuts: [Cut], tensions: [Tension]) -> Text {
     is_table_for(rows, layout.legs, cuts)
       and result.bytes
         == title(layout).bytes
-          + formatted.bytes
+          + with_direction_marks(formatted).bytes
           + summary(cuts, tensions).bytes
           + knot_lines(layout.placed).bytes
   }
 
   alignments: List<Align> = [:left, :left, :right, :right, :left, :left, :right]
   var text = title(layout)
-  text += unicode.format_table(table_rows(layout.legs, cuts, tensions), alignments)
+  text += with_direction_marks(
+    unicode.format_table(table_rows(layout.legs, cuts, tensions), alignments)
+  )
   text += summary(cuts, tensions)
   text += knot_lines(layout.placed)
   text
@@ -51,6 +53,28 @@ pub fn cutting_list(layout: Layout, cuts: [Cut], tensions: [Tension]) -> Text {
 fn title(layout: Layout) -> Text {
   scale = if layout.scale == 1 { "" } else { ", {scaling.at_scale(layout.scale)}" }
   "Cutting list for a flying angle of {layout.angle} degrees{scale}, in mm\n\n"
+}
+
+// Puts a left-to-right mark on both sides of each right-to-left name, so that a viewer can't
+// reverse the columns around it. `format_table` drops such marks, so they're added to the finished
+// table, where each name is a word.
+fn with_direction_marks(formatted: Str) -> Text {
+  if formatted.is_ascii() { return formatted }
+  var text = ""
+  for line in formatted.lines() {
+    words = line.split(' ').map(word => {
+      if word.chars.any(is_right_to_left) { "\u{200e}{word}\u{200e}" } else { "{word}" }
+    })
+
+    text += "{words.join(" ")}\n"
+  }
+
+  text
+}
+
+fn is_right_to_left(char: Char) -> Bool {
+  Int(char) is 0x590..=0x8ff | 0xfb1d..=0xfdff | 0xfe70..=0xfefc | 0x10800..=0x10fff
+    | 0x1e800..=0x1efff
 }
 
 fn summary(cuts: [Cut], tensions: [Tension]) -> Text {
