@@ -748,3 +748,45 @@ test "messages and knot lines get no marks of direction" with scenarios {
       == refusal(2, ["line 9: no leg is tied to \u{5d0}"])
   })
 }
+
+const uneven = """
+  angle 90
+  line t
+  allowance a 10
+  knot t 0 0 12000
+  attach l -500 0 0
+  attach r 500 0 0
+  leg t:a l:a
+  leg t:a r:b
+  allowance b 20
+  """
+
+const uneven_message = "this leg mirrors the one on line 8, so they have to be the same length,"
+  + " but their allowances add up to 20.0 and 30.0 mm"
+
+test "a mistake in the plan comes before one that scaling makes" with scenarios {
+  (extra_lines, message) = each(
+    ("", "line 7: {uneven_message}"),
+    (
+      "knot u 0 1 9\nknot v 0 2 9\nleg t:a u:a\nleg t:a v:a\nleg u:a v:a",
+      "line 14: this leg closes a loop, giving knot v a second way to the flying line",
+    ),
+    (
+      "knot u 0 1 9\nleg u:a l:a",
+      "line 11: this leg would hang slack, since no cord joins knot u to the flying line",
+    ),
+  )
+  input = "{uneven}\n{extra_lines}\nscale {each("10", "2", "1", "0.1")}"
+  with_tool(() => {
+    expect run_command("-", input: input) == refusal(2, [message])
+  })
+}
+
+test "legs that only become mirror images at the new size are blamed on the scale" with scenarios {
+  plan = uneven.replace("12000", "1200").replace("r 500", "r 500.001")
+  with_tool(() => {
+    expect run_command("-", input: plan).exit_code == 0
+    expect run_command("-", input: "{plan}\nscale 0.1")
+      == refusal(2, ["line 7: at scale 0.1, {uneven_message}"])
+  })
+}
