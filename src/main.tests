@@ -790,3 +790,37 @@ test "legs that only become mirror images at the new size are blamed on the scal
       == refusal(2, ["line 7: at scale 0.1, {uneven_message}"])
   })
 }
+
+// Lines that can be added to a sound plan. Some are mistakes in it, and some only once it's scaled.
+table Addition  | lines: Str {
+  loop_of_knots | "knot u 0 1 9\nknot v 0 2 9\nleg tow:k u:k\nleg tow:k v:k\nleg u:k v:k"
+  unjoined_knot | "knot w 0 3 9\nleg w:k a:k"
+  uneven_images | "attach c 5 0 0\nattach d -5 0 0\nleg tow:k c:k\nleg tow:k d:long"
+  unused_point  | "attach e 0 4 0"
+  second_angle  | "angle 80"
+  placed_knot   | "place f 100\nleg tow:k f:k\nleg f:k a:k"
+  mirror        | "mirror"
+  near_images   | "attach g 7 0 0\nattach h -7.001 0 0\nleg tow:k g:k\nleg tow:k h:long"
+  far_point     | "attach i 0 0 -99999\nleg tow:k i:k"
+  short_leg     | "attach j 0 0 399.999\nleg tow:k j:k"
+  near_spine    | "attach m 0.001 0 0\nleg tow:k m:k"
+}
+
+// This runs the whole command, so it doesn't matter which module finds the mistake.
+test "a plan's mistake is the same at any scale, and any other mistake names the scale" (
+  additions: Set<Addition>,
+  drawn: statements.Scale,
+) with scenarios {
+  plan = "{two_legs}\nallowance long 20\n{additions.map(addition => addition.lines).join("\n")}"
+  with_tool(() => {
+    unscaled = run_command("-", input: plan)
+    for factor in ["0.1", "1", "10", drawn.text().without_trailing_zeros()] {
+      scaled = run_command("-", input: "{plan}\nscale {factor}")
+      if unscaled.exit_code == 2 {
+        expect scaled == unscaled
+      } else if scaled.exit_code == 2 {
+        expect scaled.stderr.contains(": at scale {factor}, ")
+      }
+    }
+  })
+}
