@@ -27,6 +27,7 @@ The owner has settled these six as they were built, and README.md gives each lim
 10. Scaling never changes an allowance.
 11. A knot whose onward legs are all in line with its pull is never refused as slack.
 12. No cutting list has a Pull above 10000.0%.
+13. A mistake in my plan is reported before any that scaling makes.
 
 ## Other rules
 - Legs are listed in the file's order, with each added mirror image after its original.
@@ -53,5 +54,4 @@ The owner has settled these six as they were built, and README.md gives each lim
 - Scaling never hides a mistake: with `mirror`, a point at x below 0 is refused even if it would shrink
   to 0.
 - A mistake that scaling makes is reported on the line of its point or leg, and not on the `scale` line.
-- Legs that only become mirror images at the new size need allowances that add up the same too.
 - A FACTOR is never rounded, so 1.2345 is a mistake. 1.5000 is 1.5.

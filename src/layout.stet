@@ -1,6 +1,8 @@
 // Reads a bridle file, and looks up the names in it. Its lines can be in any order.
 part proofs/layout
 
+import ./branching
+import ./cutting
 import ./geometry { Point }
 import ./mirroring { is_place_image }
 import ./placement
@@ -95,10 +97,16 @@ pub fn parse(text: Str) -> Layout {
 
   // The plan is checked at its own size first. So shrinking can't hide a mistake in it, and any
   // that's found after that is due to the scale.
-  _ = Layout.of(fixed, placed)
+  check_plan(Layout.of(fixed, placed))
   Layout.of(scaling.scale_points(fixed, scale), placed, scale) catch e {
-    fail Mistake { line: e.line, message: "{scaling.at_scale(scale)}, {e.message}" }
+    fail scaling.blame(e, scale)
   }
+}
+
+// Looks for the mistakes that are found after a layout has been read.
+fn check_plan(plan: Layout) {
+  _ = branching.find_forks(plan)
+  cutting.check_mirror_images(plan.legs)
 }
 
 // Turns each `place` line into a `knot` line, with the position that's in `placed`.

@@ -9,6 +9,7 @@ import ./layout
 import ./overload { Overloaded }
 import ./pull { Unbalanced }
 import ./report
+import ./scaling
 import ./statements { Mistake }
 
 // Prints the cutting list for a kite bridle, if every leg would be under tension.
@@ -72,7 +73,7 @@ fn print_cutting_list(text: Str) {
 
   bridle = layout.parse(text)
   forks = branching.find_forks(bridle)
-  cuts = cutting.cut_legs(bridle.legs)
+  cuts = cutting.cut_legs(bridle.legs) catch e { fail scaling.blame(e, bridle.scale) }
   tensions = pull.follow(bridle, forks)
   overload.check(forks, tensions)
   io.write_stdout(report.cutting_list(bridle, cuts, tensions)) catch cause {
