@@ -224,8 +224,6 @@ pub fn leads_away(leg: Offset, pull: Offset) -> Bool {
 
   across = cross(pull, leg)
   (swing, lengths) = (dot(across, across), dot(pull, pull) * dot(leg, leg))
-  proof has_length(exact(across))
-  prove exact(across) == outer(exact(pull), exact(leg))
   proof small_across_line(exact(pull), exact(leg), exact(across), swing, lengths)
   dot(pull, leg) < 0 and swing <= lengths / (tolerance * tolerance)
 }

@@ -78,22 +78,14 @@ proof fn square_across_line(
   claim if statics.is_zero(leg_across) { part == 0 and is_square }
 
   measure_across_line(pull, a, leg)
-  has_length(leg)
-  has_length(a)
-  has_length(pull_across)
-  mul_monotonic(0, inner(leg, leg), inner(a, a))
-  mul_monotonic(0, lengths, swing)
 }
 
+// Restates `is_in_line` in terms of the products that the code works out.
 proof fn small_across_line(pull: Force, leg: Force, across: Force, swing: Int, lengths: Int) {
   require across == outer(pull, leg) and swing == inner(across, across)
   require lengths == inner(pull, pull) * inner(leg, leg)
   claim lengths >= 0
   claim is_in_line(leg, pull) == (inner(pull, leg) < 0 and 10_000 * swing <= lengths)
-
-  has_length(pull)
-  has_length(leg)
-  mul_monotonic(0, inner(pull, pull), inner(leg, leg))
 }
 
 // Cramer's rule: in any exact balance, each weight is in proportion to a volume.
