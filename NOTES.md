@@ -1,17 +1,17 @@
 # Notes
 
 ## Open questions
-- **With `scale`, which size should a placed knot's `knot` line give?** It gives the plan's size. The
-  `scale` line is still in the file when that line is pasted back, so a position at the new size would
-  be scaled twice, and break rule 7.
+None.
 
-The owner has settled these six as they were built, and README.md gives each limit:
+The owner has settled these eight as they were built, and README.md gives each limit:
 - Knots can't be cross-linked.
 - Mirror-image legs whose allowances add up differently are refused.
 - A knot with a stay is refused.
 - The 0.57 degrees of tolerance is for each knot alone.
 - A slightly bent fan gets no more tolerance.
 - With `mirror`, only x = 0 is on the spine.
+- With `scale`, a placed knot's printed `knot` line stays at the plan's size.
+- Only exact mirror images are compared.
 
 ## Rules that must always hold
 1. I get a cutting list only if every knot can balance with every one of its legs pulling.

@@ -1,4 +1,6 @@
 # Reviews
+Both bugs below have since been fixed, and the owner has decided all five questions. README.md has
+today's rules.
 
 ## 2027-01-06, after `scale` was added
 One small bug, in which mistake is reported. No wrong length, wrong verdict or panic was found.
