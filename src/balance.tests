@@ -1,6 +1,4 @@
-import ./geometry { Vector }
-
-fn toward(x: Int, y: Int, z: Int) -> Offset { Vector { x, y, z } }
+import ./geometry { Vector, toward }
 
 const outward: Offset = Vector { x: 0, y: 0, z: 1000 }
 

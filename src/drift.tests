@@ -1,7 +1,5 @@
 import ./balance
-import ./geometry { Vector }
-
-fn toward(x: Int, y: Int, z: Int) -> Offset { Vector { x, y, z } }
+import ./geometry { toward }
 
 fn outlook(pull: Offset, legs: [Offset]) -> Text {
   drift = predict(pull, legs)

@@ -1,3 +1,5 @@
+pub fn toward(x: Int, y: Int, z: Int) -> Offset { Vector { x, y, z } }
+
 const origin = Point { x: 0, y: 0, z: 0 }
 
 test "a distance is rounded to the nearest tenth of a millimetre" {

@@ -1,3 +1,5 @@
+import ./report
+
 const two_legs = """
   leg tow:loop nose:bowline
   leg tail:loop tow:bowline
@@ -11,10 +13,7 @@ const two_legs = """
   """
 
 fn complaint(text: Str) -> Text {
-  _ = parse(text) catch e {
-    return if e.line is some(line) { "{line}: {e.message}" } else { e.message }
-  }
-
+  _ = parse(text) catch e { return report.mistake(e) }
   "accepted"
 }
 
@@ -35,38 +34,40 @@ test "the angle and the flying line are required" {
   expect complaint("angle 75")
     == "the file doesn't give where the flying line is tied, as in \"line tow\""
   expect complaint(two_legs.replace("line tow", "line nose"))
-    == "4: the flying line has to be tied to a knot, and nose is on the kite"
+    == "line 4: the flying line has to be tied to a knot, and nose is on the kite"
 }
 
 test "nothing can be given twice" {
-  expect complaint_with("angle 90") == "10: the angle is already given on line 3"
-  expect complaint_with("line tow") == "10: the flying line is already given on line 4"
+  expect complaint_with("angle 90") == "line 10: the angle is already given on line 3"
+  expect complaint_with("line tow") == "line 10: the flying line is already given on line 4"
   expect complaint_with("allowance loop 1")
-    == "10: the allowance for loop is already given on line 5"
-  expect complaint_with("knot nose 1 2 3") == "10: a point called nose is already given on line 7"
+    == "line 10: the allowance for loop is already given on line 5"
+  expect complaint_with("knot nose 1 2 3")
+    == "line 10: a point called nose is already given on line 7"
   expect complaint_with("leg tow:loop nose:loop")
-    == "10: a leg between tow and nose is already given on line 1"
+    == "line 10: a leg between tow and nose is already given on line 1"
   expect complaint_with("leg nose:loop tow:loop")
-    == "10: a leg between nose and tow is already given on line 1"
+    == "line 10: a leg between nose and tow is already given on line 1"
 }
 
 test "an unknown name is refused" {
-  expect complaint_with("leg tow:loop tip:loop") == "10: there's no point called tip"
-  expect complaint_with("leg tow:hitch nose:loop") == "10: there's no allowance for hitch"
-  expect complaint(two_legs.replace("line tow", "line toe")) == "4: there's no point called toe"
+  expect complaint_with("leg tow:loop tip:loop") == "line 10: there's no point called tip"
+  expect complaint_with("leg tow:hitch nose:loop") == "line 10: there's no allowance for hitch"
+  expect complaint(two_legs.replace("line tow", "line toe"))
+    == "line 4: there's no point called toe"
 }
 
 test "a leg that can't be pulled is refused" {
   expect complaint_with("leg tow:loop tow:loop")
-    == "10: both ends of this leg are in the same place"
+    == "line 10: both ends of this leg are in the same place"
   expect complaint_with("knot twin 0 0 400\nleg tow:loop twin:loop")
-    == "11: both ends of this leg are in the same place"
+    == "line 11: both ends of this leg are in the same place"
   expect complaint_with("leg nose:loop tail:loop")
-    == "10: both ends of this leg are on the kite, so the line can't pull it"
+    == "line 10: both ends of this leg are on the kite, so the line can't pull it"
 }
 
 test "every point needs a leg, but an allowance can be unused" {
-  expect complaint_with("attach tip 300 0 0") == "10: no leg is tied to tip"
+  expect complaint_with("attach tip 300 0 0") == "line 10: no leg is tied to tip"
   expect complaint_with("allowance hitch 30") == "accepted"
 }
 
@@ -97,15 +98,15 @@ test "a leg that's written on the far side gets its image too" {
 }
 
 test "mirror never doubles anything" {
-  expect complaint_with("mirror\nmirror") == "11: \"mirror\" is already given on line 10"
+  expect complaint_with("mirror\nmirror") == "line 11: \"mirror\" is already given on line 10"
   expect complaint_with("mirror\nattach tip -3 0 0")
-    == "11: with \"mirror\", give only the half of the bridle where x is 0 or more"
+    == "line 11: with \"mirror\", give only the half of the bridle where x is 0 or more"
   expect complaint_with("mirror\nattach tip' 0 0 0\nattach tip 3 0 0")
-    == "12: a point called tip' is already given on line 11"
+    == "line 12: a point called tip' is already given on line 11"
   expect complaint_with("mirror\nattach tip 3 0 0\nleg tow:loop tip:loop\nleg tow:loop tip':loop")
-    == "13: a leg between tow and tip' is already given on line 12"
+    == "line 13: a leg between tow and tip' is already given on line 12"
   expect complaint("{two_legs.replace("tow 0", "tow 1")}\nmirror")
-    == "4: with \"mirror\", the flying line has to be tied at x = 0"
+    == "line 4: with \"mirror\", the flying line has to be tied at x = 0"
 }
 
 test "no line can be left out or repeated without a complaint" {
@@ -121,7 +122,7 @@ test "no line can have a word too many or too few" {
   var changed = copy lines
   changed[at] = if each(true, false) { "{lines[at]} 1" } else { lines[at].cut_last(' ').0 }
   if changed != lines {
-    expect complaint(changed.join("\n")).starts_with("{at + 1}: expected ")
+    expect complaint(changed.join("\n")).starts_with("line {at + 1}: expected ")
   }
 }
 
@@ -129,11 +130,11 @@ test "a point on the kite can have one load" {
   expect parse("load nose 3\n{two_legs}").loads.map((point, load) => "{point} {load.value}")
     == ["nose 3"]
   expect complaint_with("load nose 3\nload nose 3")
-    == "11: the load for nose is already given on line 10"
+    == "line 11: the load for nose is already given on line 10"
 }
 
 test "a knot, an image or an unknown name can't have a load" {
   name = each("tow", "tip'", "toe")
   expect complaint_with("load {name} 2\nmirror\nattach tip 3 0 0\nleg tow:loop tip:loop")
-    == "10: {name} can't take a load, since no \"attach\" line names it"
+    == "line 10: {name} can't take a load, since no \"attach\" line names it"
 }

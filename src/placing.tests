@@ -26,7 +26,7 @@ const ladder = """
 
 // Returns each placed knot's name and position in micrometres, or else the mistake.
 fn outcome(text: Str) -> Text {
-  bridle = layout.parse(text) catch e { return "{e.line else 0}: {e.message}" }
+  bridle = layout.parse(text) catch e { return report.mistake(e) }
   bridle.placed.map((name, at) => "{name} {at.x} {at.y} {at.z}").join(", ")
 }
 
@@ -48,7 +48,7 @@ test "a stand-in position never makes a leg of no length" {
 test "a length can't reach or pass the aim" {
   length = each("1529.706", "2000.000")
   expect outcome(ladder.replace("mid 700", "mid {length}"))
-    == "10: knot mid can't be placed: a length of {length} mm reaches or passes its aim, which is 1529.7 mm from the knot before it"
+    == "line 10: knot mid can't be placed: a length of {length} mm reaches or passes its aim, which is 1529.7 mm from the knot before it"
   expect outcome(ladder.replace("mid 700", "mid 1529.705").replace("rear 350", "rear 1"))
     .starts_with("rear ")
 }
@@ -56,7 +56,7 @@ test "a length can't reach or pass the aim" {
 test "a placed knot has to lead to the kite" {
   beyond = each("", "knot end 1 2 3\nleg stub:k end:k", "place end 5\nleg stub:k end:k")
   expect outcome("{ladder}\nplace stub 5\nleg mid:k stub:k\n{beyond}")
-    == "18: knot stub can't be placed: it leads to no point on the kite"
+    == "line 18: knot stub can't be placed: it leads to no point on the kite"
 }
 
 test "a leg to a dead end weighs nothing" {
@@ -65,7 +65,7 @@ test "a leg to a dead end weighs nothing" {
 
 test "a placed knot has to land within the limit on positions" {
   expect outcome(ladder.replace("tow 1500", "tow 100000").replace("a 0 400 0", "a 0 400 1"))
-    == "11: knot tow can't be placed: it lands more than 100000 mm from the origin on one axis"
+    == "line 11: knot tow can't be placed: it lands more than 100000 mm from the origin on one axis"
 }
 
 test "the old mistakes are the same for a placed knot as for a fixed one" {
@@ -89,7 +89,7 @@ test "the old mistakes are the same for a placed knot as for a fixed one" {
 test "a knot that lands on a point that it's tied to makes a leg of no length" {
   text = "angle 90\nline a\nallowance k 0\nplace a 5\nattach p 0 0 10\nattach q 0 0 0\n"
     + "leg a:k p:k\nleg a:k q:k"
-  expect outcome(text) == "7: both ends of this leg are in the same place"
+  expect outcome(text) == "line 7: both ends of this leg are in the same place"
 }
 
 const delta = """
@@ -118,19 +118,21 @@ test "an aim counts the images, each with its original's load" {
 test "legs can be written to a placed knot's image" {
   far_side = delta.replace("fork:", "fork':").replace("wing:", "wing':").replace("tail:", "tail':")
   expect outcome(far_side) == outcome(delta)
-  expect outcome(far_side.replace("fork 650", "fork 5000")).starts_with("10: knot fork can't be ")
+  expect outcome(far_side.replace("fork 650", "fork 5000"))
+    .starts_with("line 10: knot fork can't be ")
 }
 
 test "a knot on the spine has no image" {
   on_spine = delta.replace("fork 650", "fork 650 spine")
   expect outcome(on_spine) == "fork 0 142874 552737, tow 0 363933 1163992"
   expect outcome(on_spine.replace("fork:k tail", "fork':k tail"))
-    == "15: there's no point called fork'"
+    == "line 15: there's no point called fork'"
 }
 
 test "a knot with an image has to land on its own side" {
-  complaint = "10: knot fork can't be placed: it has an image, so it has to land at x above 0, and"
-    + " not at X. If it belongs on the spine, end this line with \"spine\""
+  complaint =
+    "line 10: knot fork can't be placed: it has an image, so it has to land at x above 0, and"
+      + " not at X. If it belongs on the spine, end this line with \"spine\""
   crossed = delta.replace("wing:", "wing':").replace("tail:", "tail':")
   expect outcome(crossed) == complaint.replace("X", "-173.186")
   expect outcome(delta.replace("wing 450", "wing 0").replace("tail 150", "tail 0"))
@@ -147,7 +149,7 @@ test "a knot can be placed from an image, across the spine" {
 
 test "spine needs mirror" {
   expect outcome(ladder.replace("mid 700", "mid 700 spine"))
-    == "10: knot mid can't be placed: \"spine\" needs a \"mirror\" line"
+    == "line 10: knot mid can't be placed: \"spine\" needs a \"mirror\" line"
 }
 
 test "with mirror, the old mistakes are the same for a placed knot as for a fixed one" {

@@ -7,7 +7,7 @@ import ./statements { Allowance, ExactMillimetres }
 fn outcome(position: Str, extra_lines: Str) -> Text {
   text = "attach tip {position}\nleg tow:k tip:k\nknot tow 0 0 400\nangle 90\nline tow\n"
     + "allowance k 10\n{extra_lines}"
-  bridle = layout.parse(text) catch e { return "{e.line else 0}: {e.message}" }
+  bridle = layout.parse(text) catch e { return report.mistake(e) }
   at = bridle.legs[0].second.place.position
   "{at.x} {at.y} {at.z}"
 }
@@ -21,9 +21,9 @@ test "a position is rounded, multiplied and rounded again, with halves away from
 test "a point has to be within the limit at both sizes" {
   expect outcome("10000 -10000 0", "scale 10") == "100000000 -100000000 0"
   expect outcome(each("66666.667 0 0", "0 -66666.667 0", "0 0 66666.667"), "scale 1.5")
-    == "1: at scale 1.5, tip is more than 100000 mm from the origin on one axis"
+    == "line 1: at scale 1.5, tip is more than 100000 mm from the origin on one axis"
   expect outcome("100000.001 0 0", "scale 0.1")
-    == "1: \"100000.001\" isn't a coordinate of -100000 to 100000 mm"
+    == "line 1: \"100000.001\" isn't a coordinate of -100000 to 100000 mm"
 }
 
 test "a point can shrink to x = 0 only if it has no image" {
@@ -31,13 +31,13 @@ test "a point can shrink to x = 0 only if it has no image" {
   expect outcome("0.0004 0 0", "scale 10\nmirror") == "0 0 0"
   expect outcome("0.005 0 0", "scale 0.1\nmirror") == "1 0 0"
   expect outcome("0.004 0 0", "scale 0.1\nmirror")
-    == "1: at scale 0.1, tip shrinks to x = 0, where it would lose its image"
+    == "line 1: at scale 0.1, tip shrinks to x = 0, where it would lose its image"
 }
 
 test "the plan's own mistakes come first, and shrinking doesn't hide them" {
   expect outcome("-0.004 0 0", "scale 0.1\nmirror")
-    == "1: with \"mirror\", give only the half of the bridle where x is 0 or more"
-  expect outcome("20000 0 0", "scale 10\nscale 2") == "8: the scale is already given on line 7"
+    == "line 1: with \"mirror\", give only the half of the bridle where x is 0 or more"
+  expect outcome("20000 0 0", "scale 10\nscale 2") == "line 8: the scale is already given on line 7"
 }
 
 test "a placed knot makes the same mistakes as a fixed one" {
@@ -62,7 +62,7 @@ test "a placed knot makes the same mistakes as a fixed one" {
 
 type Factor = Int where 100 <= it <= 10_000  // in thousandths
 
-// A slow model, written from the ticket alone. It multiplies the numbers in a line of the file.
+// A slow model, written from the rules alone. It multiplies the numbers in a line of the file.
 fn by_hand(line: Str, factor: Factor) -> Text {
   words = line.words().list()
   if words.size != 5 { return line }

@@ -1,4 +1,4 @@
-fn toward(x: Int, y: Int, z: Int) -> Offset { Vector { x, y, z } }
+import ./geometry { toward }
 
 // Each leg's weight, for a pull whose weight is 1.
 fn ratios(found: Support?) -> List<F64> {
