@@ -1,5 +1,6 @@
 // These tests run the real main on a simulated machine.
 import server/scenarios { CommandResult, run_command, start_command, write_file }
+import ./testing/sprouting { Sprout, Tip }
 
 // Every triangle in it has sides of 3, 4 and 5.
 const two_levels = """
@@ -171,45 +172,19 @@ test "a file that's damaged at any byte gets a whole list or a reason" with scen
   )
 }
 
-type Lean = Int where -50 <= it <= 50
-data Sprout { parent: u8, x: Lean, y: Lean, allowance: u8, is_reversed: Bool }
-
-// A point, and how far across and along the kite its leg has come. Every leg drops by 100 mm.
-data Tip { x: Int, y: Int, z: Int, dx: Int, dy: Int, is_knot: Bool = false }
-
-// Each sprout gives a point two more legs, which lean equally to either side of the cord that pulls
-// on it, so every knot balances. The kite is all to one side, so no legs are mirror images.
+// The kite is all to one side, so no legs are mirror images.
 test "a generated bridle gets each leg's span plus its two allowances" (
   first: Sprout,
   others: [Sprout?; 5],
 ) with scenarios {
-  var tips: List<Tip> = [Tip { x: 5000, y: 0, z: 0, dx: 0, dy: 0 }]
-  var text = "angle 90\nline p0\nallowance base 7\n", expected = List<Text>()
-  for number, sprout in [first] + others.filter_map(other => other) {
-    parent = Int(sprout.parent) % tips.size
-    tips[parent].is_knot = true
-    text += "allowance t{number} {sprout.allowance}\n"
-    for side in [-1, 1] {
-      from = tips[parent]
-      (dx, dy) = (from.dx + side * sprout.x, from.dy + side * sprout.y)
-      (near, far) = ("p{parent}:base", "p{tips.size}:t{number}")
-      text += if sprout.is_reversed { "leg {far} {near}\n" } else { "leg {near} {far}\n" }
-      tips.push(Tip { x: from.x + dx, y: from.y + dy, z: from.z - 100, dx, dy })
-      span = F64(dx * dx + dy * dy + 100 * 100).sqrt()
-      expected.push((span + 7.0 + F64(sprout.allowance)).to_fixed(1))
-    }
-  }
-
-  for index, tip in tips {
-    text += "{if tip.is_knot { "knot" } else { "attach" }} p{index} {tip.x} {tip.y} {tip.z}\n"
-  }
-
+  root = Tip { x: 5000, y: 0, z: 0, dx: 0, dy: 0 }
+  tree = sprouting.grow(root, [first] + others.filter_map(other => other))
   with_tool(() => {
-    rows = run_command("-", input: text).stdout
+    rows = run_command("-", input: "angle 90\nline p0\n{tree.text}").stdout
       .lines()
       .filter(line => line.starts_with("p"))
       .map(line => "{line.words().list()[2]}")
-    expect rows == expected
+    expect rows == tree.cuts
   })
 }
 

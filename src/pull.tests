@@ -1,6 +1,7 @@
 import vectors { Vec3 }
 import ./branching
 import ./layout
+import ./testing/sprouting { Sprout, Tip }
 
 // Every triangle in it has sides of 3, 4 and 5.
 const two_levels = """
@@ -64,33 +65,10 @@ test "every failing knot is reported" {
     == ["tow drifts (0, 0.6, -0.8)", "fork drifts (0.98, -0.12, 0.16)"]
 }
 
-type Lean = Int where 5 <= it <= 50
-data Sprout { parent: u8, x: Lean, y: Lean }
-
-// A point, and how far across and along the kite its leg has come. Every leg drops by 100 mm.
-data Tip { x: Int, y: Int, z: Int, dx: Int, dy: Int, is_knot: Bool = false }
-
-// Returns half of a bridle in which every knot balances. Each sprout gives a point two more legs,
-// which lean equally to either side of the cord that pulls on it.
+// Returns half of a bridle in which every knot balances.
 fn half_bridle(sprouts: [Sprout]) -> Text {
-  var tips: List<Tip> = [Tip { x: 500, y: 0, z: -100, dx: 500, dy: 0 }]
-  var text = "mirror\nangle 90\nline tow\nallowance x 0\nknot tow 0 0 0\nleg tow:x p0:x\n"
-  for sprout in sprouts {
-    parent = Int(sprout.parent) % tips.size
-    tips[parent].is_knot = true
-    for side in [-1, 1] {
-      from = tips[parent]
-      (dx, dy) = (from.dx + side * sprout.x, from.dy + side * sprout.y)
-      text += "leg p{tips.size}:x p{parent}:x\n"
-      tips.push(Tip { x: from.x + dx, y: from.y + dy, z: from.z - 100, dx, dy })
-    }
-  }
-
-  for index, tip in tips {
-    text += "{if tip.is_knot { "knot" } else { "attach" }} p{index} {tip.x} {tip.y} {tip.z}\n"
-  }
-
-  text
+  tree = sprouting.grow(Tip { x: 500, y: 0, z: -100, dx: 500, dy: 0 }, sprouts)
+  "mirror\nangle 90\nline tow\nallowance x 0\nknot tow 0 0 0\nleg tow:x p0:x\n{tree.text}"
 }
 
 // This adds up the forces from the layout's legs, without looking at the forks.
