@@ -1,6 +1,6 @@
 import ./report
 
-const two_legs = """
+const legs_first = """
   leg tow:loop nose:bowline
   leg tail:loop tow:bowline
   angle 90
@@ -17,10 +17,10 @@ fn complaint(text: Str) -> Text {
   "accepted"
 }
 
-fn complaint_with(extra_lines: Str) -> Text { complaint("{two_legs}\n{extra_lines}") }
+fn complaint_with(extra_lines: Str) -> Text { complaint("{legs_first}\n{extra_lines}") }
 
 test "names are looked up, even if they're given further down" {
-  layout = parse(two_legs)
+  layout = parse(legs_first)
   expect layout.angle == 90.0 and layout.tow_knot.position.z == 400_000
   expect layout.legs.map(
     leg => (leg.line, leg.first.place.position.y, leg.first.tie.allowance.text())
@@ -33,7 +33,7 @@ test "the angle and the flying line are required" {
   expect complaint("") == "the file doesn't give the flying angle, as in \"angle 75\""
   expect complaint("angle 75")
     == "the file doesn't give where the flying line is tied, as in \"line tow\""
-  expect complaint(two_legs.replace("line tow", "line nose"))
+  expect complaint(legs_first.replace("line tow", "line nose"))
     == "line 4: the flying line has to be tied to a knot, and nose is on the kite"
 }
 
@@ -53,7 +53,7 @@ test "nothing can be given twice" {
 test "an unknown name is refused" {
   expect complaint_with("leg tow:loop tip:loop") == "line 10: there's no point called tip"
   expect complaint_with("leg tow:hitch nose:loop") == "line 10: there's no allowance for hitch"
-  expect complaint(two_legs.replace("line tow", "line toe"))
+  expect complaint(legs_first.replace("line tow", "line toe"))
     == "line 4: there's no point called toe"
 }
 
@@ -73,7 +73,7 @@ test "every point needs a leg, but an allowance can be unused" {
 
 // The legs that `extra_lines` add to a mirrored layout, with the x of each end.
 fn mirrored_legs(extra_lines: Str) -> List<Text> {
-  parse("{two_legs}\nmirror\n{extra_lines}").legs[2..].map(leg => {
+  parse("{legs_first}\nmirror\n{extra_lines}").legs[2..].map(leg => {
     [leg.first, leg.second]
       .map(end => "{end.place.name}:{end.tie.name} {end.place.position.x}")
       .join(" ")
@@ -105,19 +105,19 @@ test "mirror never doubles anything" {
     == "line 12: a point called tip' is already given on line 11"
   expect complaint_with("mirror\nattach tip 3 0 0\nleg tow:loop tip:loop\nleg tow:loop tip':loop")
     == "line 13: a leg between tow and tip' is already given on line 12"
-  expect complaint("{two_legs.replace("tow 0", "tow 1")}\nmirror")
+  expect complaint("{legs_first.replace("tow 0", "tow 1")}\nmirror")
     == "line 4: with \"mirror\", the flying line has to be tied at x = 0"
 }
 
 test "no line can be left out or repeated without a complaint" {
-  lines = two_legs.lines()
+  lines = legs_first.lines()
   at = each(0..lines.size)
   expect complaint("{lines[..at].join("\n")}\n{lines[at + 1..].join("\n")}") != "accepted"
   expect complaint_with(lines[at]).ends_with(" is already given on line {at + 1}")
 }
 
 test "no line can have a word too many or too few" {
-  lines = "{two_legs}\nmirror".lines().map(line => "{line}")
+  lines = "{legs_first}\nmirror".lines().map(line => "{line}")
   at = each(0..lines.size)
   var changed = copy lines
   changed[at] = if each(true, false) { "{lines[at]} 1" } else { lines[at].cut_last(' ').0 }
@@ -127,7 +127,7 @@ test "no line can have a word too many or too few" {
 }
 
 test "a point on the kite can have one load" {
-  expect parse("load nose 3\n{two_legs}").loads.map((point, load) => "{point} {load.value}")
+  expect parse("load nose 3\n{legs_first}").loads.map((point, load) => "{point} {load.value}")
     == ["nose 3"]
   expect complaint_with("load nose 3\nload nose 3")
     == "line 11: the load for nose is already given on line 10"

@@ -1,36 +1,9 @@
 // These tests run the real main on a simulated machine.
 import server/scenarios { CommandResult, run_command, start_command, write_file }
+import ./testing/samples {
+  rokkaku, rokkaku_list, two_legs, two_legs_list, two_levels, two_levels_list, yoke,
+}
 import ./testing/sprouting { Sprout, Tip }
-
-// Every triangle in it has sides of 3, 4 and 5.
-const two_levels = """
-  angle 90
-  line tow
-  allowance loop 40
-  allowance bowline 75.5
-  knot tow 0 0 1000
-  knot fork 0 300 600
-  attach tail 0 -400 700
-  attach left -375 600 200
-  attach right 375 600 200
-  leg tow:loop fork:loop
-  leg tow:loop tail:bowline
-  leg fork:loop left:bowline
-  leg right:bowline fork:loop
-  """
-
-const two_levels_list = """
-  Cutting list for a flying angle of 90 degrees, in mm
-
-  From   To      Cut   Span  First end      Second end      Pull
-  tow    fork  580.0  500.0  +40.0 loop     +40.0 loop     80.0%
-  tow    tail  615.5  500.0  +40.0 loop     +75.5 bowline  60.0%
-  fork   left  740.5  625.0  +40.0 loop     +75.5 bowline  50.0%
-  right  fork  740.5  625.0  +75.5 bowline  +40.0 loop     50.0%
-
-  4 legs, 2676.5 mm of cord in all
-
-  """
 
 fn with_tool(scene: fn()) {
   scenarios.run(main, autostart: false, files: [("kite", two_levels)], scene)
@@ -188,152 +161,8 @@ test "a generated bridle gets each leg's span plus its two allowances" (
   })
 }
 
-const rokkaku = """
-  angle 80
-  line tow
-  mirror
-  allowance loop 50
-  attach upper 350 500 0
-  attach lower 350 -500 0
-  knot tow 0 450 2000
-  place top 1200 spine
-  place bottom 1300 spine
-  leg tow:loop top:loop
-  leg tow:loop bottom:loop
-  leg top:loop upper:loop
-  leg bottom:loop lower:loop
-  """
-
-const rokkaku_list = """
-  Cutting list for a flying angle of 80 degrees, in mm
-
-  From    To         Cut    Span  First end   Second end   Pull
-  tow     top     1300.0  1200.0  +50.0 loop  +50.0 loop  58.8%
-  tow     bottom  1400.0  1300.0  +50.0 loop  +50.0 loop  43.9%
-  top     upper    973.8   873.8  +50.0 loop  +50.0 loop  32.1%
-  top     upper'   973.8   873.8  +50.0 loop  +50.0 loop  32.1%
-  bottom  lower   1078.9   978.9  +50.0 loop  +50.0 loop  23.5%
-  bottom  lower'  1078.9   978.9  +50.0 loop  +50.0 loop  23.5%
-
-  6 legs, 6805.4 mm of cord in all
-
-  knot top 0.000 479.991 800.375
-  knot bottom 0.000 -107.774 825.739
-
-  """
-
-const delta = """
-  angle 80
-  line tow
-  mirror
-  allowance loop 45
-  allowance bowline 82.5
-  attach nose 0 600 0
-  attach wing 450 100 -40
-  attach tail 150 -400 0
-  load nose 3
-  load wing 2
-  place fork 650
-  place tow 1200
-  leg tow:loop nose:bowline
-  leg tow:loop fork:loop
-  leg fork:loop wing:bowline
-  leg fork:loop tail:bowline
-  """
-
-const delta_list = """
-  Cutting list for a flying angle of 80 degrees, in mm
-
-  From   To        Cut    Span  First end   Second end      Pull
-  tow    nose   1315.2  1187.7  +45.0 loop  +82.5 bowline  33.0%
-  tow    fork    740.0   650.0  +45.0 loop  +45.0 loop     36.5%
-  tow    fork'   740.0   650.0  +45.0 loop  +45.0 loop     36.5%
-  fork   wing    803.7   676.2  +45.0 loop  +82.5 bowline  24.8%
-  fork'  wing'   803.7   676.2  +45.0 loop  +82.5 bowline  24.8%
-  fork   tail    924.0   796.5  +45.0 loop  +82.5 bowline  14.6%
-  fork'  tail'   924.0   796.5  +45.0 loop  +82.5 bowline  14.6%
-
-  7 legs, 6250.6 mm of cord in all
-
-  knot fork 173.186 150.865 574.833
-  knot tow 0.000 363.933 1163.992
-
-  """
-
-const ladder = """
-  angle 90
-  line tow
-  allowance k 20
-  attach a 0 400 0
-  attach b 0 100 0
-  attach c 0 -200 0
-  attach d 0 -500 0
-  load a 3
-  place rear 350
-  place mid 700
-  place tow 1500
-  leg tow:k a:k
-  leg tow:k mid:k
-  leg b:k mid:k
-  leg mid:k rear:k
-  leg rear:k c:k
-  leg rear:k d:k
-  """
-
-const ladder_list = """
-  Cutting list for a flying angle of 90 degrees, in mm
-
-  From  To       Cut    Span  First end  Second end   Pull
-  tow   a     1569.7  1529.7  +20.0 k    +20.0 k     51.0%
-  tow   mid    740.0   700.0  +20.0 k    +20.0 k     51.0%
-  b     mid    865.1   825.1  +20.0 k    +20.0 k     16.9%
-  mid   rear   390.0   350.0  +20.0 k    +20.0 k     35.7%
-  rear  c      528.3   488.3  +20.0 k    +20.0 k     16.7%
-  rear  d      632.2   592.2  +20.0 k    +20.0 k     20.3%
-
-  6 legs, 4725.3 mm of cord in all
-
-  knot rear 0.000 -162.853 486.896
-  knot mid 0.000 -37.281 813.594
-  knot tow 0.000 100.000 1500.000
-
-  """
-
-const yoke = """
-  angle 90
-  line tow
-  allowance k 10
-  attach a 0 600 0
-  attach b 300 -300 0
-  attach c -300 -300 0
-  load b 2
-  load c 2
-  knot yoke 0 -200 300
-  place tow 540
-  leg tow:k a:k
-  leg tow:k yoke:k
-  leg yoke:k b:k
-  leg yoke:k c:k
-  """
-
-const yoke_list = """
-  Cutting list for a flying angle of 90 degrees, in mm
-
-  From  To       Cut    Span  First end  Second end   Pull
-  tow   a     1029.0  1009.0  +10.0 k    +10.0 k     37.4%
-  tow   yoke   526.0   506.0  +10.0 k    +10.0 k     75.0%
-  yoke  b      455.9   435.9  +10.0 k    +10.0 k     51.7%
-  yoke  c      455.9   435.9  +10.0 k    +10.0 k     51.7%
-
-  4 legs, 2466.8 mm of cord in all
-
-  knot tow 0.000 -40.000 780.000
-
-  """
-
 test "placed knots are given after the list" with scenarios {
-  (input, list) =
-    each((rokkaku, rokkaku_list), (delta, delta_list), (ladder, ladder_list), (yoke, yoke_list))
+  (input, list) = each(samples.placed_plans)
   with_tool(() => {
     expect run_command("-", input: input) == CommandResult { stdout: list }
   })
@@ -372,8 +201,7 @@ test "a mistake in placing exits with 2" with scenarios {
 }
 
 test "the knot lines give the same list as the place lines that they replace" with scenarios {
-  (input, list) =
-    each((rokkaku, rokkaku_list), (delta, delta_list), (ladder, ladder_list), (yoke, yoke_list))
+  (input, list) = each(samples.placed_plans)
   (cutting_list, some(knots)) = list.cut_text("\nknot ") else panic("it has placed knots")
   others = input.lines().filter(line => not line.starts_with("place ")).join("\n")
   with_tool(() => {
@@ -381,17 +209,6 @@ test "the knot lines give the same list as the place lines that they replace" wi
       == CommandResult { stdout: cutting_list }
   })
 }
-
-const two_legs = """
-  angle 90
-  line tow
-  allowance k 10
-  attach a 0 300 0
-  attach b 0 -300 0
-  knot tow 0 0 400
-  leg tow:k a:k
-  leg tow:k b:k
-  """
 
 test "a placed knot's name can't move the cursor, in a list or in a message" with scenarios {
   input = two_legs.replace("knot tow 0 0", "place tow").replace("tow", "t\u{1b}w")
@@ -435,25 +252,14 @@ const large_delta_list = """
 
   """
 
-const two_legs_list = """
-  Cutting list for a flying angle of 90 degrees, in mm
-
-  From  To    Cut   Span  First end  Second end   Pull
-  tow   a   520.0  500.0  +10.0 k    +10.0 k     62.5%
-  tow   b   520.0  500.0  +10.0 k    +10.0 k     62.5%
-
-  2 legs, 1040.0 mm of cord in all
-
-  """
-
 const tenfold_list = """
   Cutting list for a flying angle of 90 degrees, at scale 10, in mm
 
-  From  To     Cut    Span  First end  Second end   Pull
-  tow   a   5020.0  5000.0  +10.0 k    +10.0 k     62.5%
-  tow   b   5020.0  5000.0  +10.0 k    +10.0 k     62.5%
+  From  To       Cut    Span  First end   Second end   Pull
+  tow   nose  5100.0  5000.0  +50.0 loop  +50.0 loop  62.5%
+  tail  tow   5100.0  5000.0  +50.0 loop  +50.0 loop  62.5%
 
-  2 legs, 10040.0 mm of cord in all
+  2 legs, 10200.0 mm of cord in all
 
   """
 
@@ -489,7 +295,7 @@ test "a mistake in scaling exits with 2" with scenarios {
   far = two_legs.replace("tow", "ring").replace("400", "10000.001")
   narrow = "angle 90\nline tow\nmirror\nallowance k 10\nattach nose 0.004 300 0\n"
     + "attach tail 0 -300 0\nknot tow 0 0 400\nleg tow:k nose:k\nleg tow:k tail:k"
-  short = two_legs.replace("b 0 -300 0", "b 0 0 399.996")
+  short = two_legs.replace("tail 0 -300 0", "tail 0 0 399.996")
   with_tool(() => {
     expect run_command("-", input: "{two_legs}\nscale 1.2345")
       == refusal(2, ["line 9: \"1.2345\" isn't a scale of 0.1 to 10, in steps of 0.001"])
@@ -507,8 +313,7 @@ test "a mistake in scaling exits with 2" with scenarios {
 
 test "a scaled bridle's knot lines are at the plan's size, and so give the same list"
     with scenarios {
-  (plan, plan_list) =
-    each((rokkaku, rokkaku_list), (delta, delta_list), (ladder, ladder_list), (yoke, yoke_list))
+  (plan, plan_list) = each(samples.placed_plans)
   (_, some(knots)) = plan_list.cut_text("\nknot ") else panic("it has placed knots")
   input = "{plan}\nscale {each("0.333", "2.5")}"
   others = input.lines().filter(line => not line.starts_with("place ")).join("\n")
@@ -590,17 +395,6 @@ test "a knot that only balances by overloading its legs gets no list" with scena
   })
 }
 
-const nose_and_tail = """
-  angle 90
-  line tow
-  allowance loop 50
-  knot tow 0 0 400
-  attach nose 0 300 0
-  attach tail 0 -300 0
-  leg tow:loop nose:loop
-  leg tail:loop tow:loop
-  """
-
 const strained_list = """
   Cutting list for a flying angle of 90 degrees, in mm
 
@@ -613,7 +407,7 @@ const strained_list = """
   """
 
 test "a Pull can be up to 10000.0%, as it's printed" with scenarios {
-  strained = nose_and_tail.replace("400", "5.001")
+  strained = two_legs.replace("400", "5.001")
   with_tool(() => {
     expect run_command("-", input: strained.replace("300", "1000"))
       == CommandResult { stdout: strained_list }
@@ -625,7 +419,7 @@ test "a Pull can be up to 10000.0%, as it's printed" with scenarios {
 
 test "only the overloaded legs are named, and only once every knot balances" with scenarios {
   // The legs carry 100.004 and 99.999 times the line's pull.
-  input = nose_and_tail.replace("0 300 0", "0 999.99 390").replace("0 -300 0", "0 -300 400")
+  input = two_legs.replace("0 300 0", "0 999.99 390").replace("0 -300 0", "0 -300 400")
   with_tool(() => {
     expect run_command("-", input: input) == refusal(1, [too_much_pull("tow", "leg to nose")])
     expect run_command("-", input: input.replace("attach tail", "knot tail"))
@@ -692,7 +486,7 @@ const doubled_list = """
 
 test "a lone carriage return ends a comment" with scenarios {
   with_tool(() => {
-    expect run_command("-", input: "{nose_and_tail}\n# bigger\rscale 2\n")
+    expect run_command("-", input: "{two_legs}\n# bigger\rscale 2\n")
       == CommandResult { stdout: doubled_list }
   })
 }
@@ -710,16 +504,16 @@ test "a Hebrew name is kept from swapping the columns after it" with scenarios {
 
     """
   with_tool(() => {
-    expect run_command("-", input: nose_and_tail.replace("nose", nose).replace("tail", tail))
+    expect run_command("-", input: two_legs.replace("nose", nose).replace("tail", tail))
       == CommandResult { stdout: list }
   })
 }
 
 test "messages and knot lines get no marks of direction" with scenarios {
-  input = nose_and_tail.replace("knot tow 0 0", "place tow").replace("tow", "\u{5d0}")
+  input = two_legs.replace("knot tow 0 0", "place tow").replace("tow", "\u{5d0}")
   with_tool(() => {
     expect run_command("-", input: input).stdout.ends_with("\nknot \u{5d0} 0.000 0.000 400.000\n")
-    expect run_command("-", input: "{nose_and_tail}\nattach \u{5d0} 0 0 0")
+    expect run_command("-", input: "{two_legs}\nattach \u{5d0} 0 0 0")
       == refusal(2, ["line 9: no leg is tied to \u{5d0}"])
   })
 }
@@ -769,11 +563,11 @@ test "legs that only become mirror images at the new size are blamed on the scal
 // Lines that can be added to a sound plan. Some are mistakes in it, and some only once it's scaled.
 table Addition  | lines: Str {
   loop_of_knots | "knot u 0 1 9\nknot v 0 2 9\nleg tow:k u:k\nleg tow:k v:k\nleg u:k v:k"
-  unjoined_knot | "knot w 0 3 9\nleg w:k a:k"
+  unjoined_knot | "knot w 0 3 9\nleg w:k nose:k"
   uneven_images | "attach c 5 0 0\nattach d -5 0 0\nleg tow:k c:k\nleg tow:k d:long"
   unused_point  | "attach e 0 4 0"
   second_angle  | "angle 80"
-  placed_knot   | "place f 100\nleg tow:k f:k\nleg f:k a:k"
+  placed_knot   | "place f 100\nleg tow:k f:k\nleg f:k nose:k"
   mirror        | "mirror"
   near_images   | "attach g 7 0 0\nattach h -7.001 0 0\nleg tow:k g:k\nleg tow:k h:long"
   far_point     | "attach i 0 0 -99999\nleg tow:k i:k"
@@ -786,7 +580,8 @@ test "a plan's mistake is the same at any scale, and any other mistake names the
   additions: Set<Addition>,
   drawn: statements.Scale,
 ) with scenarios {
-  plan = "{two_legs}\nallowance long 20\n{additions.map(addition => addition.lines).join("\n")}"
+  added = additions.map(addition => addition.lines).join("\n")
+  plan = "{two_legs}\nallowance k 10\nallowance long 20\n{added}"
   with_tool(() => {
     unscaled = run_command("-", input: plan)
     for factor in ["0.1", "1", "10", drawn.text().without_trailing_zeros()] {

@@ -3,26 +3,7 @@ import vectors { Vec3 }
 import ./geometry { Coordinate }
 import ./report
 import ./statements { Load }
-
-const ladder = """
-  angle 90
-  line tow
-  allowance k 20
-  attach a 0 400 0
-  attach b 0 100 0
-  attach c 0 -200 0
-  attach d 0 -500 0
-  load a 3
-  place rear 350
-  place mid 700
-  place tow 1500
-  leg tow:k a:k
-  leg tow:k mid:k
-  leg b:k mid:k
-  leg mid:k rear:k
-  leg rear:k c:k
-  leg rear:k d:k
-  """
+import ./testing/samples { delta, ladder }
 
 // Returns each placed knot's name and position in micrometres, or else the mistake.
 fn outcome(text: Str) -> Text {
@@ -92,24 +73,6 @@ test "a knot that lands on a point that it's tied to makes a leg of no length" {
   expect outcome(text) == "line 7: both ends of this leg are in the same place"
 }
 
-const delta = """
-  angle 80
-  line tow
-  mirror
-  allowance k 45
-  attach nose 0 600 0
-  attach wing 450 100 -40
-  attach tail 150 -400 0
-  load nose 3
-  load wing 2
-  place fork 650
-  place tow 1200
-  leg tow:k nose:k
-  leg tow:k fork:k
-  leg fork:k wing:k
-  leg fork:k tail:k
-  """
-
 test "an aim counts the images, each with its original's load" {
   expect outcome(delta) == "fork 173186 150865 574833, tow 0 363933 1163992"
   expect outcome(delta.replace("tow 1200", "tow 1200 spine")) == outcome(delta)
@@ -119,19 +82,19 @@ test "legs can be written to a placed knot's image" {
   far_side = delta.replace("fork:", "fork':").replace("wing:", "wing':").replace("tail:", "tail':")
   expect outcome(far_side) == outcome(delta)
   expect outcome(far_side.replace("fork 650", "fork 5000"))
-    .starts_with("line 10: knot fork can't be ")
+    .starts_with("line 11: knot fork can't be ")
 }
 
 test "a knot on the spine has no image" {
   on_spine = delta.replace("fork 650", "fork 650 spine")
   expect outcome(on_spine) == "fork 0 142874 552737, tow 0 363933 1163992"
-  expect outcome(on_spine.replace("fork:k tail", "fork':k tail"))
-    == "line 15: there's no point called fork'"
+  expect outcome(on_spine.replace("fork:loop tail", "fork':loop tail"))
+    == "line 16: there's no point called fork'"
 }
 
 test "a knot with an image has to land on its own side" {
   complaint =
-    "line 10: knot fork can't be placed: it has an image, so it has to land at x above 0, and"
+    "line 11: knot fork can't be placed: it has an image, so it has to land at x above 0, and"
       + " not at X. If it belongs on the spine, end this line with \"spine\""
   crossed = delta.replace("wing:", "wing':").replace("tail:", "tail':")
   expect outcome(crossed) == complaint.replace("X", "-173.186")
@@ -155,9 +118,9 @@ test "spine needs mirror" {
 test "with mirror, the old mistakes are the same for a placed knot as for a fixed one" {
   text = each(
     "{delta}\nattach fork' 0 0 0",
-    "{delta}\nleg fork:k fork':k",
-    "{delta}\nleg tow:k fork':k",
-    "{delta}\nplace hub 9 spine\nleg fork:k hub:k\nleg hub:k nose:k",
+    "{delta}\nleg fork:loop fork':loop",
+    "{delta}\nleg tow:loop fork':loop",
+    "{delta}\nplace hub 9 spine\nleg fork:loop hub:loop\nleg hub:loop nose:loop",
     delta.replace("line tow", "line fork'"),
   )
   complaint = outcome(text)

@@ -1,23 +1,8 @@
 import vectors { Vec3 }
 import ./branching
 import ./layout
+import ./testing/samples { two_levels }
 import ./testing/sprouting { Sprout, Tip }
-
-// Every triangle in it has sides of 3, 4 and 5.
-const two_levels = """
-  angle 90
-  line tow
-  allowance x 0
-  knot tow 0 0 1000
-  knot fork 0 300 600
-  attach tail 0 -400 700
-  attach left -375 600 200
-  attach right 375 600 200
-  leg left:x fork:x
-  leg fork:x right:x
-  leg fork:x tow:x
-  leg tow:x tail:x
-  """
 
 // Returns each leg's share of the pull, or each failing knot and its kind of fault.
 fn outcome(text: Str) -> List<Text> {
@@ -34,17 +19,18 @@ fn outcome(text: Str) -> List<Text> {
   tensions.map(tension => "{if tension.is_unique { "" } else { "~" }}{tension.share.to_fixed(2)}")
 }
 
-test "a branch shares what its stem carries" {
-  expect outcome(two_levels) == ["0.50", "0.50", "0.80", "0.60"]
+test "a branch shares what its stem carries, whichever comes first in the file" {
+  expect outcome(two_levels) == ["0.80", "0.60", "0.50", "0.50"]
+  expect outcome(two_levels.lines().reversed().join("\n")) == ["0.50", "0.50", "0.60", "0.80"]
 }
 
 test "tensions below a knot with many answers aren't unique either" {
-  expect outcome("{two_levels}\nattach middle 0 -1 0\nleg tow:x middle:x")
-    == ["~0.25", "~0.25", "~0.40", "~0.30", "~0.50"]
+  expect outcome("{two_levels}\nattach middle 0 -1 0\nleg tow:loop middle:loop")
+    == ["~0.40", "~0.30", "~0.25", "~0.25", "~0.50"]
 }
 
 test "the flying angle decides whether the tow knot holds" {
-  expect outcome(two_levels.replace("angle 90", "angle 37"))[3] == "1.00"
+  expect outcome(two_levels.replace("angle 90", "angle 37"))[1] == "1.00"
   expect outcome(two_levels.replace("angle 90", "angle 36")) == ["tow drifts (0, 0.6, -0.8)"]
 }
 
@@ -56,7 +42,7 @@ test "a knot far from the line is checked too" {
 
 test "a stay is found at a knot far from the line" {
   stayed = "{two_levels}\nattach up -375 150 800\nattach over 375 150 800\n"
-    + "leg fork:x up:x\nleg fork:x over:x"
+    + "leg fork:loop up:loop\nleg fork:loop over:loop"
   expect outcome(stayed) == ["fork is stayed by 2"]
 }
 
