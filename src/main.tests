@@ -61,6 +61,14 @@ test "a lone carriage return ends a comment" with scenarios {
   })
 }
 
+test "each kind of line ending counts toward a mistake's line" with scenarios {
+  input = "# one\r# two\u{85}# three\u{2028}# four\u{2029}angle 90\r\nangle 80\n"
+  with_tool(() => {
+    expect run_command("-", input: input)
+      == refusal(2, ["line 6: the angle is already given on line 5"])
+  })
+}
+
 test "a file that's damaged at any byte gets a whole list or a reason" with scenarios {
   set_time_limit(120s)
   new_byte = each('9', '-', '#', ' ', '\n', u8(0xff))

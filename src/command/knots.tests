@@ -1,7 +1,7 @@
 // Which knots balance, and what's said about those that don't.
 import server/scenarios { CommandResult, run_command }
 import /src/main { refusal, with_tool }
-import /src/testing/samples { two_levels }
+import /src/testing/samples { two_legs, two_levels }
 
 // A spar that's held at its middle and both tips, so both of tow's legs lie along the flying line.
 const spar = """
@@ -49,6 +49,16 @@ test "each failing knot is named with its reason, and there's no list" with scen
   })
 }
 
+test "a dead end is reported after the failing knot that it hangs from" with scenarios {
+  input = two_legs.replace("angle 90", "angle 40").replace("attach tail", "knot tail")
+  with_tool(() => {
+    expect run_command("-", input: input) == refusal(1, [
+      "knot tow fails: the pull is 13.1 degrees outside what its legs can hold, so it would move toward (0, 0.8, -0.6), and the leg to nose would go slack",
+      "knot tail fails: no leg leads on from it toward the kite",
+    ])
+  })
+}
+
 test "a knot on a straight cord is told how far out the pull is" with scenarios {
   input = "angle 90\nline k\nallowance x 0\nknot k 0 0 500\nattach a 140 -280 850\n"
     + "attach b -100 200 250\nleg k:x a:x\nleg k:x b:x"
@@ -77,6 +87,25 @@ test "a knot with stays that pull back against its other legs gets no list" with
   with_tool(() => {
     expect run_command("-", input: input) == refusal(1, [
       "knot k fails: the leg to tip pulls back against the {opponents}, so the line can't keep them all taut",
+    ])
+  })
+}
+
+test "two legs that are level with their knot are stays" with scenarios {
+  input = """
+    angle 90
+    line tow
+    mirror
+    allowance k 10
+    knot tow 0 0 500
+    attach spar 200 0 0
+    attach tip 800 0 500
+    leg tow:k spar:k
+    leg tow:k tip:k
+    """
+  with_tool(() => {
+    expect run_command("-", input: input) == refusal(1, [
+      "knot tow fails: the leg to tip pulls back against the leg to tip', so the line can't keep them all taut",
     ])
   })
 }

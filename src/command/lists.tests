@@ -1,5 +1,5 @@
 // What the cutting list shows.
-import server/scenarios { CommandResult, run_command }
+import server/scenarios { CommandResult, run_command, write_file }
 import /src/main { refusal, with_tool }
 import /src/testing/samples { two_legs, two_levels }
 import /src/testing/sprouting { Sprout, Tip }
@@ -13,6 +13,34 @@ test "half a bridle with mirror gets the same lengths as the whole" with scenari
       "",
       "4 legs, 2676.5 mm of cord in all",
     ]
+  })
+}
+
+test "mirror images can swap their ties, and an allowance can be unused" with scenarios {
+  input = """
+    angle 90
+    line tow
+    allowance loop 40
+    allowance hitch 25.5
+    allowance spare 5
+    knot tow 0 0 400
+    attach left -300 0 0
+    attach right 300 0 0
+    leg tow:loop left:hitch
+    leg tow:hitch right:loop
+    """
+  list = """
+    Cutting list for a flying angle of 90 degrees, in mm
+
+    From  To       Cut   Span  First end    Second end    Pull
+    tow   left   565.5  500.0  +40.0 loop   +25.5 hitch  62.5%
+    tow   right  565.5  500.0  +25.5 hitch  +40.0 loop   62.5%
+
+    2 legs, 1131.0 mm of cord in all
+
+    """
+  with_tool(() => {
+    expect run_command("-", input: input) == CommandResult { stdout: list }
   })
 }
 
@@ -40,6 +68,40 @@ test "tensions that aren't unique are marked" with scenarios {
     expect output.ends_with(
       "\n~ is one of many ways to share the pull. Small errors in length will change it.\n"
     )
+  })
+}
+
+test "four legs that are alike each show the same average" with scenarios {
+  input = """
+    angle 90
+    line tow
+    allowance k 10
+    knot tow 0 0 1200
+    attach a 500 0 0
+    attach b -500 0 0
+    attach c 0 500 0
+    attach d 0 -500 0
+    leg tow:k a:k
+    leg tow:k b:k
+    leg tow:k c:k
+    leg tow:k d:k
+    """
+  list = """
+    Cutting list for a flying angle of 90 degrees, in mm
+
+    From  To     Cut    Span  First end  Second end    Pull
+    tow   a   1320.0  1300.0  +10.0 k    +10.0 k     ~27.1%
+    tow   b   1320.0  1300.0  +10.0 k    +10.0 k     ~27.1%
+    tow   c   1320.0  1300.0  +10.0 k    +10.0 k     ~27.1%
+    tow   d   1320.0  1300.0  +10.0 k    +10.0 k     ~27.1%
+
+    4 legs, 5280.0 mm of cord in all
+    ~ is one of many ways to share the pull. Small errors in length will change it.
+
+    """
+  with_tool(() => {
+    write_file("kite.bridle", input)
+    expect run_command("kite.bridle") == CommandResult { stdout: list }
   })
 }
 

@@ -66,6 +66,28 @@ test "a mistake in the plan comes before one that scaling makes" with scenarios 
   })
 }
 
+test "a loop comes before a point that scaling puts too far away" with scenarios {
+  input = """
+    angle 90
+    line tow
+    allowance k 10
+    knot tow 0 0 12000
+    knot u 0 100 500
+    knot v 0 -100 500
+    attach a 0 0 0
+    leg tow:k u:k
+    leg tow:k v:k
+    leg u:k v:k
+    leg u:k a:k
+    scale 10
+    """
+  with_tool(() => {
+    expect run_command("-", input: input) == refusal(2, [
+      "line 10: this leg closes a loop, giving knot v a second way to the flying line",
+    ])
+  })
+}
+
 // Lines that can be added to a sound plan. Some are mistakes in it, and some only once it's scaled.
 table Addition  | lines: Str {
   loop_of_knots | "knot u 0 1 9\nknot v 0 2 9\nleg tow:k u:k\nleg tow:k v:k\nleg u:k v:k"

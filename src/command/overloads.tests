@@ -27,6 +27,26 @@ test "a knot that only balances by overloading its legs gets no list" with scena
   })
 }
 
+test "a knot beyond the flying line's can be overloaded" with scenarios {
+  input = """
+    angle 90
+    line tow
+    allowance k 10
+    knot tow 0 0 501
+    knot fork 0 0 1
+    attach a 0 1000 0
+    attach b 0 -1000 0
+    leg tow:k fork:k
+    leg fork:k a:k
+    leg b:k fork:k
+    """
+  with_tool(() => {
+    expect run_command("-", input: input) == refusal(1, [
+      "knot fork fails: the legs to a and b would carry more than 100 times the flying line's pull",
+    ])
+  })
+}
+
 test "a Pull can be up to 10000.0%, as it's printed" with scenarios {
   strained = two_legs.replace("400", "5.001")
   with_tool(() => {

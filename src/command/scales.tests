@@ -76,6 +76,30 @@ test "a scale of 1 changes nothing" with scenarios {
   })
 }
 
+test "placed knots are scaled like any other point" with scenarios {
+  input = "{rokkaku}\nscale 2"
+  list = """
+    Cutting list for a flying angle of 80 degrees, at scale 2, in mm
+
+    From    To         Cut    Span  First end   Second end   Pull
+    tow     top     2500.0  2400.0  +50.0 loop  +50.0 loop  58.8%
+    tow     bottom  2700.0  2600.0  +50.0 loop  +50.0 loop  43.9%
+    top     upper   1847.6  1747.6  +50.0 loop  +50.0 loop  32.1%
+    top     upper'  1847.6  1747.6  +50.0 loop  +50.0 loop  32.1%
+    bottom  lower   2057.7  1957.7  +50.0 loop  +50.0 loop  23.5%
+    bottom  lower'  2057.7  1957.7  +50.0 loop  +50.0 loop  23.5%
+
+    6 legs, 13010.6 mm of cord in all
+
+    knot top 0.000 479.991 800.375
+    knot bottom 0.000 -107.774 825.739
+
+    """
+  with_tool(() => {
+    expect run_command("-", input: input) == CommandResult { stdout: list }
+  })
+}
+
 test "a scaled bridle's knot lines are at the plan's size, and so give the same list"
     with scenarios {
   (plan, plan_list) = each(samples.placed_plans)
