@@ -94,7 +94,7 @@ fn index_by_ends(legs: [Leg]) -> Map<(Point, Point), Size> {
   leg_between
 }
 
-pub fn check_mirror_images(legs: [Leg]) {
+fn check_mirror_images(legs: [Leg]) {
   claim if succeeds {
     every i in 0..legs.size {
       every j in 0..legs.size {

@@ -1,15 +1,9 @@
 // Reads a bridle file, and looks up the names in it. Its lines can be in any order.
 part proofs/layout
 
-import ./branching
-import ./cutting
-import ./geometry { Point }
 import ./mirroring { is_place_image }
-import ./placement
-import ./placing
-import ./reading { has_nothing_twice, is_reading_of, is_reading_once_scaled }
-import ./scaling
-import ./statements { Angle, Load, Mistake, NamedEnd, Place, Scale, Statement, Tie }
+import ./reading { has_nothing_twice, is_reading_of }
+import ./statements { Angle, Load, Mistake, NamedEnd, Place, Statement, Tie }
 
 pub data End { place: Place, tie: Tie }
 
@@ -21,8 +15,6 @@ pub type Layout {
   pub readonly tow_knot: Place,  // The flying line is tied here.
   pub readonly legs: List<Leg>,
   pub readonly loads: Map<Text, Given<Load>>,  // by the name on an `attach` line
-  pub readonly placed: Map<Text, Point>,  // where each `place` line's knot went, in their order
-  pub readonly scale: Scale,  // The legs and the tow knot are at this scale, and `placed` isn't.
 }
   claim @tow_knot.role == :knot and any leg in @legs { is_tied_to(leg, @tow_knot) }
   claim every leg in @legs { can_be_pulled(leg) }
@@ -82,62 +74,9 @@ type Draft {
 }
   claim every name, place in @places { place.value.name == name }
 
-pub fn parse(text: Str) -> Layout {
-  claim if succeeds {
-    statements.parse(text) returns file
-      and is_reading_once_scaled(result, file)
-      and placement.is_placement_for(result.placed, file)
-  }
-
-  file = statements.parse(text)
-  placed = placing.place_knots(file)
-  scale = scaling.scale_of(file)
-  fixed = fix_knots(file, placed)
-  if scale == 1 { return Layout.of(fixed, placed) }
-
-  // The plan is checked at its own size first. So shrinking can't hide a mistake in it, and any
-  // that's found after that is due to the scale.
-  check_plan(Layout.of(fixed, placed))
-  Layout.of(scaling.scale_points(fixed, scale), placed, scale) catch e {
-    fail scaling.blame(e, scale)
-  }
-}
-
-// Looks for the mistakes that are found after a layout has been read.
-fn check_plan(plan: Layout) {
-  _ = branching.find_forks(plan)
-  cutting.check_mirror_images(plan.legs)
-}
-
-// Turns each `place` line into a `knot` line, with the position that's in `placed`.
-pub fn fix_knots(
-  take file: List<(Int, Statement)>,
-  placed: Map<Text, Point>,
-) -> List<(Int, Statement)> {
-  claim reading.has_knots_fixed(result, old file, placed)
-
-  for edit entry in file {
-    if entry.1 is :placed_knot(knot) {
-      position = placed.get(knot.name) else panic("every placed knot has a position")
-      entry.1 = :place(Place { name: knot.name, role: :knot, position })
-    }
-  }
-
-  file
-}
-
-// `fixed` has had its knots fixed at the positions in `placed`, and then its points multiplied by
-// `scale`.
-pub fn Layout.of(
-  take fixed: List<(Int, Statement)>,
-  take placed: Map<Text, Point>,
-  scale: Scale = 1,
-) -> Layout {
-  claim if succeeds {
-    is_reading_of(result, old fixed)
-      and identical(result.placed, old placed)
-      and result.scale == scale
-  }
+// `fixed` has no `place` lines.
+pub fn Layout.of(take fixed: List<(Int, Statement)>) -> Layout {
+  claim if succeeds { is_reading_of(result, old fixed) }
 
   spec file = fixed
   var draft = Draft.of(fixed)
@@ -181,7 +120,7 @@ pub fn Layout.of(
   }
 
   prove reading.says_mirror(file) == (draft.mirror_line is not none)
-  Layout { angle: angle.value, tow_knot, legs, loads: draft.loads, placed, scale }
+  Layout { angle: angle.value, tow_knot, legs, loads: draft.loads }
 }
 
 fn missing(what: Str, example: Str) -> Mistake {

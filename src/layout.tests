@@ -12,6 +12,9 @@ const legs_first = """
   knot tow 0 0 400
   """
 
+// Reads a file that has no `place` or `scale` line, without following its cords.
+pub fn parse(text: Str) -> Layout { Layout.of(statements.parse(text)) }
+
 fn complaint(text: Str) -> Text {
   _ = parse(text) catch e { return report.mistake(e) }
   "accepted"

@@ -3,13 +3,11 @@
 // Reads a kite bridle's layout, and prints how long to cut each cord, or which knots can't balance.
 import cli
 import io
-import ./branching
+import ./bridle { Bridle }
 import ./cutting
-import ./layout
 import ./overload { Overloaded }
 import ./pull { Unbalanced }
 import ./report
-import ./scaling
 import ./statements { Mistake }
 
 // Prints the cutting list for a kite bridle, if every leg would be under tension.
@@ -53,17 +51,16 @@ claim never uses Stdout except [print_cutting_list, cli.read, cli.report]
 fn print_cutting_list(text: Str) {
   // What's written is the list for this text's bridle, and all of that bridle's knots balance.
   claim before io.write_stdout(output) {
-    layout.parse(text) returns bridle
-      and pull.is_all_taut(bridle)
-      and any report.cutting_list(listed, cuts, _) returned list {
-        identical(listed, bridle)
-          and cutting.is_cutting_list(cuts, bridle.legs)
-          and output == list.bytes
+    Bridle.parse(text) returns bridle
+      and pull.is_all_taut(bridle.layout)
+      and cutting.is_cutting_list(bridle.cuts, bridle.layout.legs)
+      and any report.cutting_list(listed, _) returned list {
+        identical(listed, bridle) and output == list.bytes
       }
   }
 
   // No Pull would round to more than 10000.0%.
-  claim before report.cutting_list(_, _, pulls) {
+  claim before report.cutting_list(_, pulls) {
     every tension in pulls { tension.percent() <= 10_000.05 }
   }
 
@@ -71,14 +68,10 @@ fn print_cutting_list(text: Str) {
   claim if succeeds { io.write_stdout returned _ }
   claim never uses Stdout except [io.write_stdout]
 
-  bridle = layout.parse(text)
-  forks = branching.find_forks(bridle)
-  cuts = cutting.cut_legs(bridle.legs) catch e { fail scaling.blame(e, bridle.scale) }
-  tensions = pull.follow(bridle, forks)
-  overload.check(forks, tensions)
-  io.write_stdout(report.cutting_list(bridle, cuts, tensions)) catch cause {
-    fail OutputLost { cause }
-  }
+  bridle = Bridle.parse(text)
+  tensions = pull.follow(bridle.layout, bridle.forks)
+  overload.check(bridle.forks, tensions)
+  io.write_stdout(report.cutting_list(bridle, tensions)) catch cause { fail OutputLost { cause } }
 }
 
 fn run(options: Options) {

@@ -18,9 +18,9 @@ pub spec fn is_placement_for(placed: Map<Text, Point>, file: [(Int, Statement)])
       and are_forks_of(forks, sketch.layout)
       and (every fork in forks { has_its_aim(fork, aims, sketch) })
       and (every fork in forks { has_its_position(fork, aims, positions, sketch) })
-      and (every name, _ in sketch.placed { placed.has(name) })
+      and (every name, _ in sketch.place_lines { placed.has(name) })
       and every name, position in placed {
-        sketch.placed.has(name) and positions.get(name) == position
+        sketch.place_lines.has(name) and positions.get(name) == position
       }
   }
 }
@@ -28,24 +28,24 @@ pub spec fn is_placement_for(placed: Map<Text, Point>, file: [(Int, Statement)])
 // Whether the sketch is the file's bridle, with each placed knot off the spine just if it has an
 // image.
 pub spec fn is_sketch_of(sketch: Sketch, file: [(Int, Statement)]) -> Bool {
-  is_reading_once_placed(sketch.layout, file)
+  is_reading_once_placed(sketch.layout, file, sketch.stand_ins)
     and sketch.is_mirrored == says_mirror(file)
-    and are_place_lines_of(sketch.placed, file)
-    and every name, given in sketch.placed {
+    and are_place_lines_of(sketch.place_lines, file)
+    and every name, given in sketch.place_lines {
       has_image =
         sketch.is_mirrored and not given.value.says_spine and name != sketch.layout.tow_knot.name
-      sketch.layout.placed.get(name)?.x == if has_image { 1 } else { 0 }
+      sketch.stand_ins.get(name)?.x == if has_image { 1 } else { 0 }
     }
 }
 
 pub spec fn are_place_lines_of(
-  placed: Map<Text, Given<PlacedKnot>>,
+  place_lines: Map<Text, Given<PlacedKnot>>,
   file: [(Int, Statement)],
 ) -> Bool {
   (every entry in file {
-    if entry.1 is :placed_knot(knot) { placed.has(knot.name) }
+    if entry.1 is :placed_knot(knot) { place_lines.has(knot.name) }
   })
-    and every name, given in placed {
+    and every name, given in place_lines {
       given.value.name == name
         and any entry in file { entry.1 is :placed_knot(knot) and knot == given.value }
     }
@@ -63,7 +63,7 @@ pub spec data Moment { weight: Int, x: Int, y: Int, z: Int }
 pub spec fn moment_of(far_end: Place, aims: Map<Text, Aim>, sketch: Sketch) -> Moment {
   name = original_name(far_end, sketch)
   aim = aims.get(far_end.name) else Aim {}
-  if far_end.role == :knot and sketch.placed.has(name) {
+  if far_end.role == :knot and sketch.place_lines.has(name) {
     return Moment { weight: aim.weight, x: aim.x, y: aim.y, z: aim.z }
   }
 
@@ -119,7 +119,7 @@ pub spec fn is_position_for(
   sketch: Sketch,
 ) -> Bool {
   opaque
-  given = sketch.placed.get(original_name(knot, sketch)) else return position == knot.position
+  given = sketch.place_lines.get(original_name(knot, sketch)) else return position == knot.position
   length = given.value.length
   aim.weight > 0
     and if start is some(before) {

@@ -14,69 +14,92 @@ import ./placement { has_its_aim, has_its_position, moment_of }
 import ./reading
 import ./statements { ExactMillimetres, Mistake, Place, PlacedKnot, Statement }
 
-pub data Sketch { layout: Layout, placed: Map<Text, Given<PlacedKnot>>, is_mirrored: Bool }
+pub data Sketch {
+  layout: Layout,
+  place_lines: Map<Text, Given<PlacedKnot>>,
+  stand_ins: Map<Text, Point>,  // where the layout has each of those knots
+  is_mirrored: Bool,
+}
 
 // Returns the position of each placed knot, in the file's order.
 pub fn place_knots(file: [(Int, Statement)]) -> Map<Text, Point> {
   claim if succeeds { placement.is_placement_for(result, file) }
 
-  placed = placed_knots(file)
-  if placed.is_empty() { return Map() }
+  place_lines = find_place_lines(file)
+  if place_lines.is_empty() { return Map() }
   is_mirrored = file.any(entry => entry.1 is :mirror)
-  for _, given in placed {
+  for _, given in place_lines {
     if given.value.says_spine and not is_mirrored {
       fail misplaced(given, "\"spine\" needs a \"mirror\" line")
     }
   }
 
-  rough = stand_ins(file, placed, is_mirrored)
-  sketch = Sketch { layout: Layout.of(layout.fix_knots(file, rough), rough), placed, is_mirrored }
+  stand_ins = choose_stand_ins(file, place_lines, is_mirrored)
+  layout = Layout.of(fix_knots(file, stand_ins))
+  sketch = Sketch { layout, place_lines, stand_ins, is_mirrored }
 
   forks = branching.find_forks(sketch.layout)
   aims = sketch.aims(forks)
   positions = sketch.positions(forks, aims)
   var found = Map<Text, Point>()
-  for name, _ in sketch.placed {
+  for name, _ in sketch.place_lines {
     found[name] = positions.get(name) else panic("every knot has a fork")
   }
 
-  prove reading.is_reading_once_placed(sketch.layout, file)
+  prove reading.is_reading_once_placed(sketch.layout, file, sketch.stand_ins)
   prove every entry in file {
     if entry.1 is :tow_knot(name) { name == sketch.layout.tow_knot.name }
   }
 
   prove names_one_line(file, sketch.layout.tow_knot.name)
   prove placement.is_sketch_of(sketch, file)
-  prove every name, _ in sketch.placed { found.has(name) }
+  prove every name, _ in sketch.place_lines { found.has(name) }
   prove every name, position in found {
-    sketch.placed.has(name) and positions.get(name) == position
+    sketch.place_lines.has(name) and positions.get(name) == position
   }
 
   prove not found.is_empty()
   found
 }
 
-fn placed_knots(file: [(Int, Statement)]) -> Map<Text, Given<PlacedKnot>> {
-  claim placement.are_place_lines_of(result, file)
+// Turns each `place` line into a `knot` line, with the position that's in `positions`.
+pub fn fix_knots(
+  take file: List<(Int, Statement)>,
+  positions: Map<Text, Point>,
+) -> List<(Int, Statement)> {
+  claim reading.has_knots_fixed(result, old file, positions)
 
-  var placed = Map<Text, Given<PlacedKnot>>()
-  for (line, statement) in file {
-    if statement is :placed_knot(knot) { placed[knot.name] = Given { value: knot, line } }
+  for edit entry in file {
+    if entry.1 is :placed_knot(knot) {
+      position = positions.get(knot.name) else panic("every placed knot has a position")
+      entry.1 = :place(Place { name: knot.name, role: :knot, position })
+    }
   }
 
-  placed
+  file
+}
+
+fn find_place_lines(file: [(Int, Statement)]) -> Map<Text, Given<PlacedKnot>> {
+  claim placement.are_place_lines_of(result, file)
+
+  var place_lines = Map<Text, Given<PlacedKnot>>()
+  for (line, statement) in file {
+    if statement is :placed_knot(knot) { place_lines[knot.name] = Given { value: knot, line } }
+  }
+
+  place_lines
 }
 
 // Each stand-in has a y of its own, so that it can't make a leg of no length. It's off the
 // spine if its knot has an image.
-fn stand_ins(
+fn choose_stand_ins(
   file: [(Int, Statement)],
-  placed: Map<Text, Given<PlacedKnot>>,
+  place_lines: Map<Text, Given<PlacedKnot>>,
   is_mirrored: Bool,
 ) -> Map<Text, Point> {
   claim every tow: Text {
     if names_one_line(file, tow) {
-      every name, given in placed {
+      every name, given in place_lines {
         result.get(name)?.x
           == if is_mirrored and not given.value.says_spine and name != tow { 1 } else { 0 }
       }
@@ -96,7 +119,7 @@ fn stand_ins(
   }
 
   var positions = Map<Text, Point>(), y = 0
-  for name, given in placed {
+  for name, given in place_lines {
     while not taken.add(y) { y += 1 }
     has_image = is_mirrored and not given.value.says_spine and name != tow_name
     positions[name] = Point { x: if has_image { 1 } else { 0 }, y, z: 0 }
@@ -114,7 +137,7 @@ fn Sketch.written_name(self, place: Place) -> Text {
 
 // Returns the `place` line for this point, or none if its position is given.
 fn Sketch.line_for(self, place: Place) -> read Given<PlacedKnot>? {
-  @placed.get(@written_name(place))
+  @place_lines.get(@written_name(place))
 }
 
 // Works from the kite toward the line. A fixed knot gets an aim too, but only its weight is used.

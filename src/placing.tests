@@ -1,5 +1,6 @@
 import random
 import vectors { Vec3 }
+import ./bridle { Bridle }
 import ./geometry { Coordinate }
 import ./report
 import ./statements { Load }
@@ -7,7 +8,7 @@ import ./testing/samples { delta, ladder }
 
 // Returns each placed knot's name and position in micrometres, or else the mistake.
 fn outcome(text: Str) -> Text {
-  bridle = layout.parse(text) catch e { return report.mistake(e) }
+  bridle = Bridle.parse(text) catch e { return report.mistake(e) }
   bridle.placed.map((name, at) => "{name} {at.x} {at.y} {at.z}").join(", ")
 }
 
@@ -267,7 +268,7 @@ test "placed knots are where a model puts them, in any order of lines, and can b
     return
   }
 
-  bridle = layout.parse(lines.join("\n"))
+  bridle = Bridle.parse(lines.join("\n"))
   expect bridle.placed == expected
 
   var printed = report.knot_lines(bridle.placed).lines().map(line => "{line}").reversed()
@@ -276,7 +277,7 @@ test "placed knots are where a model puts them, in any order of lines, and can b
     if line.starts_with("place ") { line = printed.pop() else panic("a knot wasn't printed") }
   }
 
-  expect printed.is_empty() and layout.parse(lines.join("\n")).legs == bridle.legs
+  expect printed.is_empty() and Bridle.parse(lines.join("\n")).layout.legs == bridle.layout.legs
 }
 
 // Rounds start + step. A float may be a little under an exact half, so that's allowed for.

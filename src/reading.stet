@@ -5,20 +5,29 @@ import ./layout { End, Given, Layout, Leg, is_tied_to }
 import ./mirroring { is_completion, is_place_image }
 import ./statements { Load, NamedEnd, Place, Scale, Statement, Tie }
 
-// Whether the layout is the one that the file would describe, if its placed knots were fixed, and
-// then every position were multiplied by hand.
-pub spec fn is_reading_once_scaled(layout: Layout, file: [(Int, Statement)]) -> Bool {
-  is_scale_of(layout.scale, file)
-    and any fixed: List<(Int, Statement)>, scaled: List<(Int, Statement)> {
-      has_knots_fixed(fixed, file, layout.placed)
-        and has_points_scaled(scaled, fixed, layout.scale)
-        and is_reading_of(layout, scaled)
-    }
+// Whether the layout is the one that the file would describe, if its placed knots were fixed at
+// `positions`, and then every position were multiplied by hand.
+pub spec fn is_reading_once_scaled(
+  layout: Layout,
+  file: [(Int, Statement)],
+  positions: Map<Text, Point>,
+  scale: Scale,
+) -> Bool {
+  is_scale_of(scale, file) and any fixed: List<(Int, Statement)>, scaled: List<(Int, Statement)> {
+    has_knots_fixed(fixed, file, positions)
+      and has_points_scaled(scaled, fixed, scale)
+      and is_reading_of(layout, scaled)
+  }
 }
 
 // Whatever the scale, each end has an allowance just as the file gives it.
-pub proof fn allowances_are_never_scaled(layout: Layout, file: [(Int, Statement)]) {
-  require is_reading_once_scaled(layout, file)
+pub proof fn allowances_are_never_scaled(
+  layout: Layout,
+  file: [(Int, Statement)],
+  positions: Map<Text, Point>,
+  scale: Scale,
+) {
+  require is_reading_once_scaled(layout, file, positions, scale)
   claim every leg in layout.legs {
     gives_tie(file, leg.first.tie) and gives_tie(file, leg.second.tie)
   }
@@ -63,29 +72,33 @@ pub spec fn is_multiple(scaled: Point, point: Point, scale: Scale) -> Bool {
 }
 
 // Whether the layout is the one that the file would describe, if each of its `place` lines were a
-// `knot` line with the layout's position for that knot.
-pub spec fn is_reading_once_placed(layout: Layout, file: [(Int, Statement)]) -> Bool {
+// `knot` line with that knot's entry in `positions`.
+pub spec fn is_reading_once_placed(
+  layout: Layout,
+  file: [(Int, Statement)],
+  positions: Map<Text, Point>,
+) -> Bool {
   any fixed: List<(Int, Statement)> {
-    has_knots_fixed(fixed, file, layout.placed) and is_reading_of(layout, fixed)
+    has_knots_fixed(fixed, file, positions) and is_reading_of(layout, fixed)
   }
 }
 
 pub spec fn has_knots_fixed(
   fixed: [(Int, Statement)],
   file: [(Int, Statement)],
-  placed: Map<Text, Point>,
+  positions: Map<Text, Point>,
 ) -> Bool {
   fixed.size == file.size and every i in 0..file.size {
-    fixed[i].0 == file[i].0 and is_fixed_as(fixed[i].1, file[i].1, placed)
+    fixed[i].0 == file[i].0 and is_fixed_as(fixed[i].1, file[i].1, positions)
   }
 }
 
-pub spec fn is_fixed_as(fixed: Statement, written: Statement, placed: Map<Text, Point>) -> Bool {
+pub spec fn is_fixed_as(fixed: Statement, written: Statement, positions: Map<Text, Point>) -> Bool {
   :placed_knot(knot) = written else return identical(fixed, written)
   fixed is :place(place)
     and place.name == knot.name
     and place.role == :knot
-    and placed.get(knot.name) == place.position
+    and positions.get(knot.name) == place.position
 }
 
 // Whether the layout has all that the file's statements give, and nothing else.

@@ -1,9 +1,10 @@
 // Words the cutting list, and the reasons for refusing one.
 import unicode { Align }
 import ./branching { Fork }
+import ./bridle { Bridle }
 import ./cutting { Cut }
 import ./geometry { Point }
-import ./layout { End, Layout, Leg }
+import ./layout { End, Leg }
 import ./overload { Overload }
 import ./pull { Fault, Tension }
 import ./scaling
@@ -28,31 +29,31 @@ pub spec fn is_table_for(rows: [List<Text>], legs: [Leg], cuts: [Cut]) -> Bool {
     and every i in 0..legs.size { is_row_for(rows[i + 1], legs[i], cuts[i]) }
 }
 
-// `cuts` and `tensions` are in the same order as the layout's legs.
-pub fn cutting_list(layout: Layout, cuts: [Cut], tensions: [Tension]) -> Text {
-  require cuts.size == layout.legs.size and tensions.size == layout.legs.size
+// `tensions` are in the same order as the bridle's legs.
+pub fn cutting_list(bridle: Bridle, tensions: [Tension]) -> Text {
+  require tensions.size == bridle.layout.legs.size
   claim any unicode.format_table(rows, _) returned formatted {
-    is_table_for(rows, layout.legs, cuts)
+    is_table_for(rows, bridle.layout.legs, bridle.cuts)
       and result.bytes
-        == title(layout).bytes
+        == title(bridle).bytes
           + with_direction_marks(formatted).bytes
-          + summary(cuts, tensions).bytes
-          + knot_lines(layout.placed).bytes
+          + summary(bridle.cuts, tensions).bytes
+          + knot_lines(bridle.placed).bytes
   }
 
   alignments: List<Align> = [:left, :left, :right, :right, :left, :left, :right]
-  var text = title(layout)
+  var text = title(bridle)
   text += with_direction_marks(
-    unicode.format_table(table_rows(layout.legs, cuts, tensions), alignments)
+    unicode.format_table(table_rows(bridle.layout.legs, bridle.cuts, tensions), alignments)
   )
-  text += summary(cuts, tensions)
-  text += knot_lines(layout.placed)
+  text += summary(bridle.cuts, tensions)
+  text += knot_lines(bridle.placed)
   text
 }
 
-fn title(layout: Layout) -> Text {
-  scale = if layout.scale == 1 { "" } else { ", {scaling.at_scale(layout.scale)}" }
-  "Cutting list for a flying angle of {layout.angle} degrees{scale}, in mm\n\n"
+fn title(bridle: Bridle) -> Text {
+  scale = if bridle.scale == 1 { "" } else { ", {scaling.at_scale(bridle.scale)}" }
+  "Cutting list for a flying angle of {bridle.layout.angle} degrees{scale}, in mm\n\n"
 }
 
 // Puts a left-to-right mark on both sides of each right-to-left name, so that a viewer can't

@@ -1,11 +1,8 @@
-import ./cutting
-import ./layout
-
 fn list_for(name: Str, tension: Tension) -> List<Text> {
-  bridle = layout.parse(
+  bridle = Bridle.parse(
     "angle 90\nline a\nallowance x 1.5\nknot a 0 0 9\nattach {name} 0 0 0\nleg a:x {name}:x"
   )
-  cutting_list(bridle, cutting.cut_legs(bridle.legs), [tension]).lines().map(line => "{line}")
+  cutting_list(bridle, [tension]).lines().map(line => "{line}")
 }
 
 test "a taut leg's pull is never shown as zero" {
@@ -75,13 +72,12 @@ test "each right-to-left name in the table is between two marks, which take no w
   pieces: [[Piece?; 3]; 3],
 ) {
   (knot, tip, tie) = (Name(pieces[0], "k"), Name(pieces[1], "p"), Name(pieces[2], "t"))
-  bridle = layout.parse(
+  bridle = Bridle.parse(
     "angle 90\nmirror\nline {knot.written}\nallowance {tie.written} 1\nknot {knot.written} 0 0 4\n"
       + "attach {tip.written} 3 0 0\nleg {knot.written}:{tie.written} {tip.written}:{tie.written}"
   )
-  cuts = cutting.cut_legs(bridle.legs)
   tensions = List.filled(2, Tension { share: 0.625, is_unique: true })
-  lines = cutting_list(bridle, cuts, tensions).lines().map(line => "{line}")
+  lines = cutting_list(bridle, tensions).lines().map(line => "{line}")
   for index, suffix in ["", "'"] {
     line = lines[3 + index]
     expect line.words().list().join(" ")

@@ -63,9 +63,3 @@ pub proof fn images_stay_opposite(a: Point, b: Point, scale: Scale) {
 
 // Names the scale, in the title or a message.
 pub fn at_scale(scale: Scale) -> Text { "at scale {scale.text().without_trailing_zeros()}" }
-
-// Words a mistake that was found at this scale, after the plan had been checked at its own size.
-pub fn blame(mistake: Mistake, scale: Scale) -> Mistake {
-  if scale == 1 { return mistake }
-  Mistake { line: mistake.line, message: "{at_scale(scale)}, {mistake.message}" }
-}

@@ -1,5 +1,4 @@
-import ./cutting
-import ./layout
+import ./bridle { Bridle }
 import ./report
 import ./statements { Allowance, ExactMillimetres }
 
@@ -7,8 +6,8 @@ import ./statements { Allowance, ExactMillimetres }
 fn outcome(position: Str, extra_lines: Str) -> Text {
   text = "attach tip {position}\nleg tow:k tip:k\nknot tow 0 0 400\nangle 90\nline tow\n"
     + "allowance k 10\n{extra_lines}"
-  bridle = layout.parse(text) catch e { return report.mistake(e) }
-  at = bridle.legs[0].second.place.position
+  bridle = Bridle.parse(text) catch e { return report.mistake(e) }
+  at = bridle.layout.legs[0].second.place.position
   "{at.x} {at.y} {at.z}"
 }
 
@@ -56,7 +55,7 @@ test "a placed knot makes the same mistakes as a fixed one" {
   text = "place tow {tow}\nplace fork {fork}\nleg fork:k wing:k\nleg tow:k fork:k\n"
     + "attach wing {wing} 0 1\nangle 90\nline tow\nallowance k 10\nmirror\nscale {scale}"
   var complaint = "accepted"
-  _ = layout.parse(text) catch e { complaint = report.mistake(e) }
+  _ = Bridle.parse(text) catch e { complaint = report.mistake(e) }
   expect complaint.starts_with(mistake)
 }
 
@@ -92,9 +91,8 @@ fn Drawn.words(self, is_mirrored: Bool) -> Text {
 
 // Returns each leg's ends and lengths, or else the line of the mistake.
 fn cuts_of(lines: [Text]) -> List<Text> {
-  bridle = layout.parse(lines.join("\n")) catch e { return ["line {e.line else 0}"] }
-  cuts = cutting.cut_legs(bridle.legs) catch e { return ["line {e.line else 0}"] }
-  List.filled_by(cuts.size, i => "{bridle.legs[i]} {cuts[i]}")
+  bridle = Bridle.parse(lines.join("\n")) catch e { return ["line {e.line else 0}"] }
+  List.filled_by(bridle.cuts.size, i => "{bridle.layout.legs[i]} {bridle.cuts[i]}")
 }
 
 test "a scaled bridle is cut as one that's multiplied by hand, however its knots are given" (
@@ -126,7 +124,7 @@ test "a scaled bridle is cut as one that's multiplied by hand, however its knots
   lines.insert(at, "")
   var scaled = copy lines
   scaled[at] = "scale {ExactMillimetres.units(factor)}"
-  plan = layout.parse(lines.join("\n")) catch _ {
+  plan = Bridle.parse(lines.join("\n")) catch _ {
     expect cuts_of(scaled) == cuts_of(lines)
     return
   }
@@ -146,7 +144,7 @@ test "a scaled bridle is cut as one that's multiplied by hand, however its knots
   }
 
   expect cuts_of(scaled) == cuts_of(multiplied)
-  bridle = layout.parse(scaled.join("\n")) catch _ { return }
+  bridle = Bridle.parse(scaled.join("\n")) catch _ { return }
   expect cuts_of(with_knot_lines(scaled, bridle.placed)) == cuts_of(scaled)
 }
 
