@@ -1,4 +1,4 @@
-import ./layout
+import ./lookup
 
 // Each leg is two one-letter names. a to d are knots, with the line on a, and p to r are on the
 // kite.
@@ -9,7 +9,7 @@ fn layout_of(legs: [Str]) -> Layout {
     if legs.any(leg => leg.contains(name)) { text += "{keyword} {name} 0 0 {index}\n" }
   }
 
-  layout.parse("{text}angle 90\nline a\nallowance x 0")
+  lookup.parse("{text}angle 90\nline a\nallowance x 0")
 }
 
 // Describes each fork as STEM>KNOT>BRANCHES.
@@ -65,6 +65,6 @@ test "two knots in the same position each keep their own legs" {
   text =
     "angle 90\nline a\nallowance x 0\nknot a 0 0 9\nknot b 0 0 5\nknot c 0 0 5\nattach p 0 0 0\n"
       + "leg a:x b:x\nleg a:x c:x\nleg p:x c:x\nleg b:x p:x"
-  expect find_forks(layout.parse(text)).map(fork => fork.branches.map(branch => branch.leg))
+  expect find_forks(lookup.parse(text)).map(fork => fork.branches.map(branch => branch.leg))
     == [[0, 1], [3], [2]]
 }

@@ -4,6 +4,7 @@ import ./branching { Fork, are_forks_of }
 import ./cutting { Cut, is_cutting_list }
 import ./geometry { Point }
 import ./layout { Layout }
+import ./lookup
 import ./placement
 import ./placing
 import ./reading { is_reading_once_scaled }
@@ -46,7 +47,8 @@ pub fn Bridle.parse(text: Str) -> Bridle {
 
 // Runs every check that a bridle has to pass at both sizes, so a new one belongs here.
 fn assemble(take file: List<(Int, Statement)>) -> (Layout, List<Fork>, List<Cut>) {
-  layout = Layout.of(file)  // Nothing is missing, repeated or unused, and each leg can be pulled.
+  // Nothing is missing, repeated or unused, and each leg can be pulled.
+  layout = lookup.layout_of(file)
   forks = branching.find_forks(layout)  // The cords reach every knot, and make no loop.
   cuts = cutting.cut_legs(layout.legs)  // Mirror images come out the same length.
   (layout, forks, cuts)

@@ -1,10 +1,10 @@
-import ./layout
+import ./lookup
 
 // The legs from the knot to `left` and `right` are mirror images, of 500 mm each.
 fn cuts_of(legs: Str) -> List<Cut> {
   points = "knot tow 0 0 400\nattach left -300 0 0\nattach right 300 0 0"
   allowances = "allowance loop 40\nallowance bowline 75.5\nallowance sewn 0"
-  cut_legs(layout.parse("{legs}\n{points}\n{allowances}\nangle 90\nline tow").legs)
+  cut_legs(lookup.parse("{legs}\n{points}\n{allowances}\nangle 90\nline tow").legs)
 }
 
 test "each end gets its own allowance, even where legs share a knot" {

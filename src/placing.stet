@@ -9,6 +9,7 @@ import ./aiming { Aim }
 import ./branching { Branch, Fork }
 import ./geometry { Point }
 import ./layout { Given, Layout }
+import ./lookup
 import ./mirroring
 import ./placement { has_its_aim, has_its_position, moment_of }
 import ./reading
@@ -35,7 +36,7 @@ pub fn place_knots(file: [(Int, Statement)]) -> Map<Text, Point> {
   }
 
   stand_ins = choose_stand_ins(file, place_lines, is_mirrored)
-  layout = Layout.of(fix_knots(file, stand_ins))
+  layout = lookup.layout_of(fix_knots(file, stand_ins))
   sketch = Sketch { layout, place_lines, stand_ins, is_mirrored }
 
   forks = branching.find_forks(sketch.layout)

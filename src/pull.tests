@@ -1,12 +1,12 @@
 import vectors { Vec3 }
 import ./branching
-import ./layout
+import ./lookup
 import ./testing/samples { two_levels }
 import ./testing/sprouting { Sprout, Tip }
 
 // Returns each leg's share of the pull, or each failing knot and its kind of fault.
 fn outcome(text: Str) -> List<Text> {
-  bridle = layout.parse(text)
+  bridle = lookup.parse(text)
   tensions = follow(bridle, branching.find_forks(bridle)) catch Unbalanced(unbalanced) {
     return unbalanced.faults.map(fault => match fault.reason {
       :dead_end => "{fault.fork.knot.name} is a dead end"
@@ -59,7 +59,7 @@ fn half_bridle(sprouts: [Sprout]) -> Text {
 
 // This adds up the forces from the layout's legs, without looking at the forks.
 test "the tensions cancel at every knot, and match in mirror images" (sprouts: [Sprout?; 6]) {
-  bridle = layout.parse(half_bridle(sprouts.filter_map(sprout => sprout)))
+  bridle = lookup.parse(half_bridle(sprouts.filter_map(sprout => sprout)))
   tensions = follow(bridle, branching.find_forks(bridle))
   var net = Map<Text, Vec3<F64>>.of_pairs([("tow", vectors.vec3(0.0, 0.0, 1.0))])
   var incoming = Map<Text, F64>.of_pairs([("tow", 1.0)])

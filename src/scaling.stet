@@ -3,7 +3,7 @@ import ./geometry { Coordinate, Point, are_opposite }
 import ./reading { is_multiple }
 import ./statements { Mistake, Place, Scale, Statement }
 
-// Returns 1 if the file has no `scale` line. The layout module refuses a second one.
+// Returns 1 if the file has no `scale` line. The lookup module refuses a second one.
 pub fn scale_of(file: [(Int, Statement)]) -> Scale {
   claim reading.is_scale_of(result, file)
 

@@ -1,4 +1,4 @@
-// Reads each line of a bridle file by itself. The layout module checks how the lines fit together.
+// Reads each line of a bridle file by itself. The bridle module checks how the lines fit together.
 import ./geometry { Coordinate, Length, Millimetres, Point }
 
 // Something wrong with the file. It has no line if it's about something that's missing.

@@ -13,7 +13,7 @@ const legs_first = """
   """
 
 // Reads a file that has no `place` or `scale` line, without following its cords.
-pub fn parse(text: Str) -> Layout { Layout.of(statements.parse(text)) }
+pub fn parse(text: Str) -> Layout { layout_of(statements.parse(text)) }
 
 fn complaint(text: Str) -> Text {
   _ = parse(text) catch e { return report.mistake(e) }

@@ -1,5 +1,5 @@
 // What's known about a draft while its names are looked up.
-part of layout
+part of lookup
 
 spec fn is_listed(place: Place, places: Map<Text, Given<Place>>) -> Bool {
   places.get(place.name) is some(given) and given.value == place
