@@ -2,25 +2,25 @@
 part proofs/branching
 
 import ./layout { Layout, Leg, is_tied_to }
-import ./statements { Mistake, Place }
+import ./statements { Mistake, NamedPoint }
 
 // A leg as it's seen from one of its ends.
 pub data Branch {
   leg: Size,  // its position among the layout's legs
-  far_end: Place,
+  far_end: NamedPoint,
 }
 
 pub data Fork {
-  knot: Place,
+  knot: NamedPoint,
   stem: Branch?,           // The leg that pulls on the knot, or none if the flying line does.
   branches: List<Branch>,  // All its other legs, which pass that pull on toward the kite.
 }
 
-// Whether the branch is one of `legs`, with one end at `place` and the other at its far end.
-pub spec fn leads_from(branch: Branch, place: Place, legs: [Leg]) -> Bool {
+// Whether the branch is one of `legs`, with one end at `point` and the other at its far end.
+pub spec fn leads_from(branch: Branch, point: NamedPoint, legs: [Leg]) -> Bool {
   leg = legs.get(branch.leg) else return false
-  (leg.first.place == place and leg.second.place == branch.far_end)
-    or (leg.second.place == place and leg.first.place == branch.far_end)
+  (leg.first.point == point and leg.second.point == branch.far_end)
+    or (leg.second.point == point and leg.first.point == branch.far_end)
 }
 
 pub spec fn has_leg(branches: [Branch], leg: Int) -> Bool {
@@ -68,15 +68,15 @@ pub spec fn is_followed(branch: Branch, forks: [Fork]) -> Bool {
     or any fork in forks { fork.knot == branch.far_end and fork.stem?.leg == branch.leg }
 }
 
-pub spec fn has_fork_if_knot(place: Place, forks: [Fork]) -> Bool {
-  place.role != :knot or any fork in forks { fork.knot == place }
+pub spec fn has_fork_if_knot(point: NamedPoint, forks: [Fork]) -> Bool {
+  point.role != :knot or any fork in forks { fork.knot == point }
 }
 
 // Whether these are all of the layout's knots, each with all of its cords, joined up as a tree.
 pub spec fn are_forks_of(forks: [Fork], layout: Layout) -> Bool {
   (every fork in forks { has_all_its_cords(fork, layout) })
     and (every leg in layout.legs {
-      has_fork_if_knot(leg.first.place, forks) and has_fork_if_knot(leg.second.place, forks)
+      has_fork_if_knot(leg.first.point, forks) and has_fork_if_knot(leg.second.point, forks)
     })
     and run_from_line(forks)
     and every fork in forks {
@@ -99,7 +99,7 @@ pub proof fn each_leg_branches_once(forks: [Fork], layout: Layout, leg: Int) {
 pub fn find_forks(layout: Layout) -> List<Fork> {
   claim if succeeds { are_forks_of(result, layout) }
 
-  legs_at = legs_by_place(layout.legs)
+  legs_at = legs_by_point(layout.legs)
   var forks: List<Fork> = [fork_at(layout.tow_knot, none, legs_at)]
   var reached = Set<Text>.of([layout.tow_knot.name])
   var at = 0
@@ -137,20 +137,20 @@ pub fn find_forks(layout: Layout) -> List<Fork> {
   forks
 }
 
-fn fork_at(knot: Place, stem: Branch?, legs_at: Map<Text, List<Branch>>) -> Fork {
+fn fork_at(knot: NamedPoint, stem: Branch?, legs_at: Map<Text, List<Branch>>) -> Fork {
   tied_here = legs_at.get(knot.name) else panic("every point in a layout has a leg")
   Fork { knot, stem, branches: tied_here.filter(branch => branch.leg != stem?.leg) }
 }
 
-fn legs_by_place(legs: [Leg]) -> Map<Text, List<Branch>> {
-  proved require every leg in legs { leg.first.place.name != leg.second.place.name }
+fn legs_by_point(legs: [Leg]) -> Map<Text, List<Branch>> {
+  proved require every leg in legs { leg.first.point.name != leg.second.point.name }
   claim is_index_of(result, legs, legs.size)
 
   var legs_at = Map<Text, List<Branch>>()
   for index, leg in legs {
     invariant is_index_of(legs_at, legs, index)
 
-    (first, second) = (leg.first.place, leg.second.place)
+    (first, second) = (leg.first.point, leg.second.point)
     legs_at.get_or_insert(first.name, []).push(Branch { leg: index, far_end: second })
     legs_at.get_or_insert(second.name, []).push(Branch { leg: index, far_end: first })
   }
@@ -160,15 +160,15 @@ fn legs_by_place(legs: [Leg]) -> Map<Text, List<Branch>> {
 
 fn check_every_knot_is_reached(legs: [Leg], reached: Set<Text>) {
   claim succeeds == every leg in legs {
-    (leg.first.place.role != :knot or reached.has(leg.first.place.name))
-      and (leg.second.place.role != :knot or reached.has(leg.second.place.name))
+    (leg.first.point.role != :knot or reached.has(leg.first.point.name))
+      and (leg.second.point.role != :knot or reached.has(leg.second.point.name))
   }
 
   for leg in legs {
-    for place in [leg.first.place, leg.second.place] {
-      if place.role == :knot and not reached.has(place.name) {
+    for point in [leg.first.point, leg.second.point] {
+      if point.role == :knot and not reached.has(point.name) {
         message =
-          "this leg would hang slack, since no cord joins knot {place.name} to the flying line"
+          "this leg would hang slack, since no cord joins knot {point.name} to the flying line"
         fail Mistake { line: leg.line, message }
       }
     }

@@ -10,14 +10,14 @@ pub data Cut {
 
 // Whether `cut` is the leg's span plus one allowance for each of its ends.
 pub spec fn is_cut_for(cut: Cut, leg: Leg) -> Bool {
-  is_distance(cut.span, leg.first.place.position, leg.second.place.position)
+  is_distance(cut.span, leg.first.point.position, leg.second.point.position)
     and cut.length == cut.span + leg.first.tie.allowance + leg.second.tie.allowance
 }
 
 // It doesn't matter which end of a leg is written first.
 pub spec fn are_mirror_images(a: Leg, b: Leg) -> Bool {
-  (a1, a2) = (a.first.place.position, a.second.place.position)
-  (b1, b2) = (b.first.place.position, b.second.place.position)
+  (a1, a2) = (a.first.point.position, a.second.point.position)
+  (b1, b2) = (b.first.point.position, b.second.point.position)
   (are_opposite(a1, b1) and are_opposite(a2, b2)) or (are_opposite(a1, b2) and are_opposite(a2, b1))
 }
 
@@ -62,16 +62,16 @@ pub fn cut_legs(legs: [Leg]) -> List<Cut> {
 fn cut_leg(leg: Leg) -> Cut {
   claim is_cut_for(result, leg)
 
-  span = leg.first.place.position.distance_to(leg.second.place.position)
+  span = leg.first.point.position.distance_to(leg.second.point.position)
   Cut { span, length: span + allowances(leg) }
 }
 
 fn allowances(leg: Leg) -> Millimetres { leg.first.tie.allowance + leg.second.tie.allowance }
 
-fn ends(leg: Leg) -> (Point, Point) { (leg.first.place.position, leg.second.place.position) }
+fn ends(leg: Leg) -> (Point, Point) { (leg.first.point.position, leg.second.point.position) }
 
 fn mirrored_ends(leg: Leg) -> (Point, Point) {
-  (leg.first.place.position.mirrored(), leg.second.place.position.mirrored())
+  (leg.first.point.position.mirrored(), leg.second.point.position.mirrored())
 }
 
 spec fn runs_between(leg: Leg, pair: (Point, Point)) -> Bool {

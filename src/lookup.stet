@@ -2,9 +2,9 @@
 part proofs/lookup
 
 import ./layout { End, Given, Layout, Leg, can_be_pulled, has_no_repeats, is_tied_to, joins }
-import ./mirroring { is_place_image }
+import ./mirroring { is_point_image }
 import ./reading { has_nothing_twice, is_reading_of }
-import ./statements { Angle, Load, Mistake, NamedEnd, Place, Statement, Tie }
+import ./statements { Angle, Load, Mistake, NamedEnd, NamedPoint, Statement, Tie }
 
 // What the file says, before the names in its legs are looked up.
 type Draft {
@@ -13,11 +13,11 @@ type Draft {
   mirror_line: Int? = none,
   scale_line: Int? = none,
   ties: Map<Text, Given<Tie>> = Map(),
-  places: Map<Text, Given<Place>> = Map(),
+  points: Map<Text, Given<NamedPoint>> = Map(),
   legs: List<Given<(NamedEnd, NamedEnd)>> = [],
   loads: Map<Text, Given<Load>> = Map(),
 }
-  claim every name, place in @places { place.value.name == name }
+  claim every name, point in @points { point.value.name == name }
 
 // `fixed` has no `place` lines.
 pub fn layout_of(take fixed: List<(Int, Statement)>) -> Layout {
@@ -27,10 +27,10 @@ pub fn layout_of(take fixed: List<(Int, Statement)>) -> Layout {
   var draft = Draft.of(fixed)
   drop(fixed)  // This saves a fifth of the memory that a large bridle takes.
   draft.check_loads()
-  if draft.mirror_line is not none { draft.add_mirrored_places() }
+  if draft.mirror_line is not none { draft.add_mirrored_points() }
   angle = draft.angle else fail missing("the flying angle", "angle 75")
   tow_name = draft.tow_knot else fail missing("where the flying line is tied", "line tow")
-  tow_knot = draft.place(tow_name.value, tow_name.line)
+  tow_knot = draft.point(tow_name.value, tow_name.line)
   if tow_knot.role != :knot {
     message = "the flying line has to be tied to a knot, and {tow_knot.name} is on the kite"
     fail Mistake { line: tow_name.line, message }
@@ -45,22 +45,22 @@ pub fn layout_of(take fixed: List<(Int, Statement)>) -> Layout {
 
   var legs = draft.look_up_legs()
   spec written = legs
-  prove every _, place in draft.places {
-    reading.gives_place(file, place.value) or reading.gives_image(file, place.value)
+  prove every _, point in draft.points {
+    reading.gives_point(file, point.value) or reading.gives_image(file, point.value)
   }
 
   prove reading.are_as_written(written, file)
   if draft.mirror_line is not none { legs = mirroring.with_images(legs) }
-  prove every leg in legs { are_ends_listed(leg, draft.places) }
+  prove every leg in legs { are_ends_listed(leg, draft.points) }
   check_no_leg_is_repeated(legs)
-  check_every_place_is_used(draft.places, legs)
+  check_every_point_is_used(draft.points, legs)
   prove every entry in file {
-    if entry.1 is :place(place) { is_listed(place, draft.places) }
+    if entry.1 is :point(point) { is_listed(point, draft.points) }
   }
 
   prove every entry in file {
-    if entry.1 is :place(place) {
-      any leg in legs { is_tied_to(leg, place) }
+    if entry.1 is :point(point) {
+      any leg in legs { is_tied_to(leg, point) }
     }
   }
 
@@ -101,7 +101,7 @@ fn Draft.of(file: [(Int, Statement)]) -> Draft {
         draft.scale_line = line
       }
       :tie(tie) => draft.add_tie(tie, line)
-      :place(place) => draft.add_place(place, line)
+      :point(point) => draft.add_point(point, line)
       :placed_knot(_) => panic("a placed knot has been replaced by a fixed one")
       :leg(first, second) => draft.legs.push(Given { value: (first, second), line })
       :load(point, load) => draft.add_load(point, load, line)
@@ -119,12 +119,12 @@ fn Draft.add_tie(edit self, tie: Tie, line: Int) {
   @ties[tie.name] = Given { value: tie, line }
 }
 
-fn Draft.add_place(edit self, place: Place, line: Int) {
-  if @places.get(place.name) is some(earlier) {
-    fail repeated("a point called {place.name}", line, earlier.line)
+fn Draft.add_point(edit self, point: NamedPoint, line: Int) {
+  if @points.get(point.name) is some(earlier) {
+    fail repeated("a point called {point.name}", line, earlier.line)
   }
 
-  @places[place.name] = Given { value: place, line }
+  @points[point.name] = Given { value: point, line }
 }
 
 fn Draft.add_load(edit self, point: Str, load: Load, line: Int) {
@@ -137,10 +137,10 @@ fn Draft.add_load(edit self, point: Str, load: Load, line: Int) {
 
 // This comes before the images are added, since an image can't be given a load of its own.
 fn Draft.check_loads(self) {
-  claim succeeds == every point, _ in @loads { @places.get(point)?.value.role == :attachment }
+  claim succeeds == every point, _ in @loads { @points.get(point)?.value.role == :attachment }
 
   for point, load in @loads {
-    if @places.get(point)?.value.role != :attachment {
+    if @points.get(point)?.value.role != :attachment {
       message = "{point} can't take a load, since no \"attach\" line names it"
       fail Mistake { line: load.line, message }
     }
@@ -148,51 +148,51 @@ fn Draft.check_loads(self) {
 }
 
 // Points on the far side are refused, or a file that has both halves would get every leg twice.
-fn Draft.add_mirrored_places(edit self) {
+fn Draft.add_mirrored_points(edit self) {
   claim if succeeds {
-    has_all_images(@places) and adds_only_images(@places, old @places)
+    has_all_images(@points) and adds_only_images(@points, old @points)
   }
 
-  claim identical(self, Draft { ..old self, places: @places })
+  claim identical(self, Draft { ..old self, points: @points })
 
-  half = @places.values()
+  half = @points.values()
   for at, written in half {
-    invariant every given in half { is_listed(given.value, @places) }
-    invariant every _, given in @places {
-      has_image(given.value, @places) or any i in at..half.size { half[i].value == given.value }
+    invariant every given in half { is_listed(given.value, @points) }
+    invariant every _, given in @points {
+      has_image(given.value, @points) or any i in at..half.size { half[i].value == given.value }
     }
 
-    place = written.value
-    if place.position.x < 0 {
+    point = written.value
+    if point.position.x < 0 {
       message = "with \"mirror\", give only the half of the bridle where x is 0 or more"
       fail Mistake { line: written.line, message }
     }
 
-    if place.position.x > 0 { @add_place(mirroring.place_image(place), written.line) }
+    if point.position.x > 0 { @add_point(mirroring.point_image(point), written.line) }
   }
 }
 
-fn Draft.place(self, name: Str, line: Int) -> Place {
-  place = @places.get(name) else fail Mistake { line, message: "there's no point called {name}" }
-  place.value
+fn Draft.point(self, name: Str, line: Int) -> NamedPoint {
+  point = @points.get(name) else fail Mistake { line, message: "there's no point called {name}" }
+  point.value
 }
 
 fn Draft.end(self, named: NamedEnd, line: Int) -> End {
-  place = @place(named.place, line)
+  point = @point(named.point, line)
   tie = @ties.get(named.tie)
     else fail Mistake { line, message: "there's no allowance for {named.tie}" }
-  End { place, tie: tie.value }
+  End { point, tie: tie.value }
 }
 
 fn Draft.leg(self, first: NamedEnd, second: NamedEnd, line: Int) -> Leg {
-  claim if succeeds { can_be_pulled(result) and are_ends_listed(result, @places) }
+  claim if succeeds { can_be_pulled(result) and are_ends_listed(result, @points) }
 
   leg = Leg { first: @end(first, line), second: @end(second, line), line }
-  if leg.first.place.position == leg.second.place.position {
+  if leg.first.point.position == leg.second.point.position {
     fail Mistake { line, message: "both ends of this leg are in the same place" }
   }
 
-  if leg.first.place.role == :attachment and leg.second.place.role == :attachment {
+  if leg.first.point.role == :attachment and leg.second.point.role == :attachment {
     fail Mistake {
       line,
       message: "both ends of this leg are on the kite, so the line can't pull it",
@@ -204,7 +204,7 @@ fn Draft.leg(self, first: NamedEnd, second: NamedEnd, line: Int) -> Leg {
 
 fn Draft.look_up_legs(self) -> List<Leg> {
   claim if succeeds {
-    every leg in result { can_be_pulled(leg) and are_ends_listed(leg, @places) }
+    every leg in result { can_be_pulled(leg) and are_ends_listed(leg, @points) }
   }
 
   claim if succeeds {
@@ -224,7 +224,7 @@ fn check_no_leg_is_repeated(legs: [Leg]) {
       lines.has((a, b)) == any i in 0..at { joins(legs[i], a, b) }
     }
 
-    (first, second) = (leg.first.place.name, leg.second.place.name)
+    (first, second) = (leg.first.point.name, leg.second.point.name)
     if lines.get((first, second)) is some(earlier_line) {
       fail repeated("a leg between {first} and {second}", leg.line, earlier_line)
     }
@@ -235,22 +235,22 @@ fn check_no_leg_is_repeated(legs: [Leg]) {
 }
 
 // A point that nothing is tied to most likely means that a leg was left out.
-fn check_every_place_is_used(places: Map<Text, Given<Place>>, legs: [Leg]) {
-  claim succeeds == every name, _ in places {
+fn check_every_point_is_used(points: Map<Text, Given<NamedPoint>>, legs: [Leg]) {
+  claim succeeds == every name, _ in points {
     any leg in legs {
-      leg.first.place.name == name or leg.second.place.name == name
+      leg.first.point.name == name or leg.second.point.name == name
     }
   }
 
   var used = Set<Text>()
   for leg in legs {
-    used.add(leg.first.place.name)
-    used.add(leg.second.place.name)
+    used.add(leg.first.point.name)
+    used.add(leg.second.point.name)
   }
 
-  for name, place in places {
+  for name, point in points {
     if not used.has(name) {
-      fail Mistake { line: place.line, message: "no leg is tied to {name}" }
+      fail Mistake { line: point.line, message: "no leg is tied to {name}" }
     }
   }
 }

@@ -26,9 +26,9 @@ test "names are looked up, even if they're given further down" {
   layout = parse(legs_first)
   expect layout.angle == 90.0 and layout.tow_knot.position.z == 400_000
   expect layout.legs.map(
-    leg => (leg.line, leg.first.place.position.y, leg.first.tie.allowance.text())
+    leg => (leg.line, leg.first.point.position.y, leg.first.tie.allowance.text())
   ) == [(1, 0, "40.0"), (2, -300_000, "40.0")]
-  expect layout.legs.map(leg => (leg.second.place.position.y, leg.second.tie.allowance.text()))
+  expect layout.legs.map(leg => (leg.second.point.position.y, leg.second.tie.allowance.text()))
     == [(300_000, "75.5"), (0, "75.5")]
 }
 
@@ -78,7 +78,7 @@ test "every point needs a leg, but an allowance can be unused" {
 fn mirrored_legs(extra_lines: Str) -> List<Text> {
   parse("{legs_first}\nmirror\n{extra_lines}").legs[2..].map(leg => {
     [leg.first, leg.second]
-      .map(end => "{end.place.name}:{end.tie.name} {end.place.position.x}")
+      .map(end => "{end.point.name}:{end.tie.name} {end.point.position.x}")
       .join(" ")
   })
 }

@@ -1,26 +1,26 @@
 // Builds the second half of a bridle whose file says `mirror`.
 import ./geometry { are_opposite }
 import ./layout { End, Leg }
-import ./statements { Place }
+import ./statements { NamedPoint }
 
 // `tip` and `tip'` are each other's images, and a point on the spine is its own.
-pub spec fn is_place_image(image: Place, place: Place) -> Bool {
-  image.role == place.role
-    and are_opposite(image.position, place.position)
-    and if place.position.x > 0 {
-      image.name.bytes == place.name.bytes + ['\'']
-    } else if place.position.x < 0 {
-      place.name.bytes == image.name.bytes + ['\'']
+pub spec fn is_point_image(image: NamedPoint, point: NamedPoint) -> Bool {
+  image.role == point.role
+    and are_opposite(image.position, point.position)
+    and if point.position.x > 0 {
+      image.name.bytes == point.name.bytes + ['\'']
+    } else if point.position.x < 0 {
+      point.name.bytes == image.name.bytes + ['\'']
     } else {
-      image.name == place.name
+      image.name == point.name
     }
 }
 
 // Whether `image` runs between the images of the leg's points, and each end is tied as the leg's
 // is.
 pub spec fn is_leg_image(image: Leg, leg: Leg) -> Bool {
-  is_place_image(image.first.place, leg.first.place)
-    and is_place_image(image.second.place, leg.second.place)
+  is_point_image(image.first.point, leg.first.point)
+    and is_point_image(image.second.point, leg.second.point)
     and image.first.tie == leg.first.tie
     and image.second.tie == leg.second.tie
     and image.line == leg.line
@@ -28,8 +28,8 @@ pub spec fn is_leg_image(image: Leg, leg: Leg) -> Bool {
 
 // Whether the leg lies on the spine, or crosses it from a point to that point's image.
 pub spec fn is_own_image(leg: Leg) -> Bool {
-  (leg.first.place.position.x == 0 and leg.second.place.position.x == 0)
-    or is_place_image(leg.second.place, leg.first.place)
+  (leg.first.point.position.x == 0 and leg.second.point.position.x == 0)
+    or is_point_image(leg.second.point, leg.first.point)
 }
 
 // Whether `whole` is just the legs of `half` in order, each followed by one image unless it's its
@@ -83,27 +83,27 @@ fn leg_image(leg: Leg) -> Leg? {
     is_own_image(leg)
   }
 
-  (first, second) = (place_image(leg.first.place), place_image(leg.second.place))
-  if first == leg.second.place or (first == leg.first.place and second == leg.second.place) {
+  (first, second) = (point_image(leg.first.point), point_image(leg.second.point))
+  if first == leg.second.point or (first == leg.first.point and second == leg.second.point) {
     return none
   }
 
   Leg {
-    first: End { ..leg.first, place: first },
-    second: End { ..leg.second, place: second },
+    first: End { ..leg.first, point: first },
+    second: End { ..leg.second, point: second },
     line: leg.line,
   }
 }
 
-pub fn place_image(place: Place) -> Place {
-  claim is_place_image(result, place)
+pub fn point_image(point: NamedPoint) -> NamedPoint {
+  claim is_point_image(result, point)
 
-  if place.position.x == 0 { return place }
-  name = if place.position.x > 0 {
-    "{place.name}'"
+  if point.position.x == 0 { return point }
+  name = if point.position.x > 0 {
+    "{point.name}'"
   } else {
-    place.name.strip_suffix("'") else panic("only an image is on the far side")
+    point.name.strip_suffix("'") else panic("only an image is on the far side")
   }
 
-  Place { name, role: place.role, position: place.position.mirrored() }
+  NamedPoint { name, role: point.role, position: point.position.mirrored() }
 }

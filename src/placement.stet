@@ -5,7 +5,7 @@ import ./geometry { Point }
 import ./layout { Given }
 import ./placing { Sketch }
 import ./reading { is_reading_once_placed, says_mirror }
-import ./statements { Place, PlacedKnot, Statement }
+import ./statements { NamedPoint, PlacedKnot, Statement }
 
 // Whether `placed` has just the knots of the file's `place` lines, each where the rules put it.
 pub spec fn is_placement_for(placed: Map<Text, Point>, file: [(Int, Statement)]) -> Bool {
@@ -52,15 +52,15 @@ pub spec fn are_place_lines_of(
 }
 
 // An image has its original's load and length.
-pub spec fn original_name(place: Place, sketch: Sketch) -> Str {
-  if not sketch.is_mirrored or place.position.x >= 0 { return place.name }
-  place.name.strip_suffix("'") else place.name
+pub spec fn original_name(point: NamedPoint, sketch: Sketch) -> Str {
+  if not sketch.is_mirrored or point.position.x >= 0 { return point.name }
+  point.name.strip_suffix("'") else point.name
 }
 
 // A leg's weight, and that times the position at which its far end counts.
 pub spec data Moment { weight: Int, x: Int, y: Int, z: Int }
 
-pub spec fn moment_of(far_end: Place, aims: Map<Text, Aim>, sketch: Sketch) -> Moment {
+pub spec fn moment_of(far_end: NamedPoint, aims: Map<Text, Aim>, sketch: Sketch) -> Moment {
   name = original_name(far_end, sketch)
   aim = aims.get(far_end.name) else Aim {}
   if far_end.role == :knot and sketch.place_lines.has(name) {
@@ -113,7 +113,7 @@ pub spec fn has_its_position(
 // `start` is where the knot before this one is, or none if this is the flying line's.
 pub spec fn is_position_for(
   position: Point,
-  knot: Place,
+  knot: NamedPoint,
   aim: Aim,
   start: Point?,
   sketch: Sketch,

@@ -13,7 +13,7 @@ import ./lookup
 import ./mirroring
 import ./placement { has_its_aim, has_its_position, moment_of }
 import ./reading
-import ./statements { ExactMillimetres, Mistake, Place, PlacedKnot, Statement }
+import ./statements { ExactMillimetres, Mistake, NamedPoint, PlacedKnot, Statement }
 
 pub data Sketch {
   layout: Layout,
@@ -73,7 +73,7 @@ pub fn fix_knots(
   for edit entry in file {
     if entry.1 is :placed_knot(knot) {
       position = positions.get(knot.name) else panic("every placed knot has a position")
-      entry.1 = :place(Place { name: knot.name, role: :knot, position })
+      entry.1 = :point(NamedPoint { name: knot.name, role: :knot, position })
     }
   }
 
@@ -115,7 +115,7 @@ fn choose_stand_ins(
       every i in 0..at { file[i].1 is not :tow_knot(_) }
     }
 
-    if statement is :place(place) { taken.add(place.position.y) }
+    if statement is :point(point) { taken.add(point.position.y) }
     if statement is :tow_knot(name) { tow_name = name }
   }
 
@@ -130,15 +130,15 @@ fn choose_stand_ins(
 }
 
 // Returns the name that the file gives this point by, or its original if it's an image.
-fn Sketch.written_name(self, place: Place) -> Text {
-  claim result == placement.original_name(place, self)
+fn Sketch.written_name(self, point: NamedPoint) -> Text {
+  claim result == placement.original_name(point, self)
 
-  if @is_mirrored and place.position.x < 0 { mirroring.place_image(place).name } else { place.name }
+  if @is_mirrored and point.position.x < 0 { mirroring.point_image(point).name } else { point.name }
 }
 
 // Returns the `place` line for this point, or none if its position is given.
-fn Sketch.line_for(self, place: Place) -> read Given<PlacedKnot>? {
-  @place_lines.get(@written_name(place))
+fn Sketch.line_for(self, point: NamedPoint) -> read Given<PlacedKnot>? {
+  @place_lines.get(@written_name(point))
 }
 
 // Works from the kite toward the line. A fixed knot gets an aim too, but only its weight is used.
@@ -173,7 +173,7 @@ fn Sketch.aim(self, branches: [Branch], aims: Map<Text, Aim>) -> Aim {
 }
 
 // Returns what a leg with this far end adds to its knot's aim.
-fn Sketch.counted(self, far_end: Place, aims: Map<Text, Aim>) -> Aim {
+fn Sketch.counted(self, far_end: NamedPoint, aims: Map<Text, Aim>) -> Aim {
   spec moment = moment_of(far_end, aims, self)
   claim far_end.role == :attachment or aims.has(far_end.name)
   claim (result.weight, result.x, result.y, result.z)
@@ -212,7 +212,7 @@ fn Sketch.positions(self, forks: [Fork], aims: Map<Text, Aim>) -> Map<Text, Poin
 }
 
 // `start` is where the knot before this one is, or none if this is the flying line's.
-fn Sketch.position(self, knot: Place, aim: Aim, start: Point?) -> Point {
+fn Sketch.position(self, knot: NamedPoint, aim: Aim, start: Point?) -> Point {
   claim if succeeds { placement.is_position_for(result, knot, aim, start, self) }
 
   given = @line_for(knot) else return knot.position

@@ -71,8 +71,8 @@ test "the tensions cancel at every knot, and match in mirror images" (sprouts: [
     }
 
     for (here, there) in [
-      (leg.first.place, leg.second.place),
-      (leg.second.place, leg.first.place),
+      (leg.first.point, leg.second.point),
+      (leg.second.point, leg.first.point),
     ] {
       if here.role == :attachment { continue }
       force = here.position.offset_to(there.position).to_floats().normalize_or_zero().scale(share)

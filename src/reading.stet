@@ -2,8 +2,8 @@
 import big
 import ./geometry { Point }
 import ./layout { End, Given, Layout, Leg, is_tied_to }
-import ./mirroring { is_completion, is_place_image }
-import ./statements { Load, NamedEnd, Place, Scale, Statement, Tie }
+import ./mirroring { is_completion, is_point_image }
+import ./statements { Load, NamedEnd, NamedPoint, Scale, Statement, Tie }
 
 // Whether the layout is the one that the file would describe, if its placed knots were fixed at
 // `positions`, and then every position were multiplied by hand.
@@ -56,12 +56,12 @@ pub spec fn is_scaled_as(
   scale: Scale,
   is_mirrored: Bool,
 ) -> Bool {
-  :place(given) = written else return identical(scaled, written)
-  scaled is :place(place)
-    and place.name == given.name
-    and place.role == given.role
-    and is_multiple(place.position, given.position, scale)
-    and if is_mirrored { (place.position.x == 0) == (given.position.x == 0) }
+  :point(given) = written else return identical(scaled, written)
+  scaled is :point(point)
+    and point.name == given.name
+    and point.role == given.role
+    and is_multiple(point.position, given.position, scale)
+    and if is_mirrored { (point.position.x == 0) == (given.position.x == 0) }
 }
 
 // Whether `scaled` is `point` times `scale`, to the nearest micrometre, halves away from zero.
@@ -95,10 +95,10 @@ pub spec fn has_knots_fixed(
 
 pub spec fn is_fixed_as(fixed: Statement, written: Statement, positions: Map<Text, Point>) -> Bool {
   :placed_knot(knot) = written else return identical(fixed, written)
-  fixed is :place(place)
-    and place.name == knot.name
-    and place.role == :knot
-    and positions.get(knot.name) == place.position
+  fixed is :point(point)
+    and point.name == knot.name
+    and point.role == :knot
+    and positions.get(knot.name) == point.position
 }
 
 // Whether the layout has all that the file's statements give, and nothing else.
@@ -107,8 +107,8 @@ pub spec fn is_reading_of(layout: Layout, file: [(Int, Statement)]) -> Bool {
     and (any entry in file { entry.1 is :angle(angle) and identical(angle, layout.angle) })
     and (any entry in file { entry.1 is :tow_knot(name) and name == layout.tow_knot.name })
     and (every entry in file {
-      if entry.1 is :place(place) {
-        any leg in layout.legs { is_tied_to(leg, place) }
+      if entry.1 is :point(point) {
+        any leg in layout.legs { is_tied_to(leg, point) }
       }
     })
     and are_loads_of(layout.loads, file)
@@ -140,7 +140,7 @@ pub spec fn gives_load(file: [(Int, Statement)], point: Str, load: Int) -> Bool 
 
 pub spec fn attaches(file: [(Int, Statement)], name: Str) -> Bool {
   any entry in file {
-    entry.1 is :place(place) and place.name == name and place.role == :attachment
+    entry.1 is :point(point) and point.name == name and point.role == :attachment
   }
 }
 
@@ -161,23 +161,23 @@ pub spec fn leg_entries(file: [(Int, Statement)]) -> [(Int, Statement)] {
 
 // Whether the end has the point and the allowance that the file gives for its names.
 pub spec fn is_as_written(end: End, named: NamedEnd, file: [(Int, Statement)]) -> Bool {
-  end.place.name == named.place
+  end.point.name == named.point
     and end.tie.name == named.tie
     and gives_tie(file, end.tie)
-    and (gives_place(file, end.place) or gives_image(file, end.place))
+    and (gives_point(file, end.point) or gives_image(file, end.point))
 }
 
 pub spec fn gives_tie(file: [(Int, Statement)], tie: Tie) -> Bool {
   any entry in file { entry.1 is :tie(given) and given == tie }
 }
 
-pub spec fn gives_place(file: [(Int, Statement)], place: Place) -> Bool {
-  any entry in file { entry.1 is :place(given) and given == place }
+pub spec fn gives_point(file: [(Int, Statement)], point: NamedPoint) -> Bool {
+  any entry in file { entry.1 is :point(given) and given == point }
 }
 
-pub spec fn gives_image(file: [(Int, Statement)], image: Place) -> Bool {
+pub spec fn gives_image(file: [(Int, Statement)], image: NamedPoint) -> Bool {
   says_mirror(file)
-    and any entry in file { entry.1 is :place(given) and is_place_image(image, given) }
+    and any entry in file { entry.1 is :point(given) and is_point_image(image, given) }
 }
 
 pub spec fn says_mirror(file: [(Int, Statement)]) -> Bool {
@@ -198,7 +198,7 @@ pub spec fn give_the_same(a: Statement, b: Statement) -> Bool {
     :mirror => b is :mirror
     :scale(_) => b is :scale(_)
     :tie(tie) => b is :tie(other) and other.name == tie.name
-    :place(place) => b is :place(other) and other.name == place.name
+    :point(point) => b is :point(other) and other.name == point.name
     :placed_knot(knot) => b is :placed_knot(other) and other.name == knot.name
     :load(point, _) => b is :load(other, _) and other == point
     :leg(_, _) => false

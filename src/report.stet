@@ -13,8 +13,8 @@ import ./statements { ExactMillimetres, Mistake }
 // Whether the cells give the leg's points, its two lengths, and each end's allowance and tie.
 pub spec fn is_row_for(cells: [Text], leg: Leg, cut: Cut) -> Bool {
   cells.size == 7
-    and cells[0] == leg.first.place.name
-    and cells[1] == leg.second.place.name
+    and cells[0] == leg.first.point.name
+    and cells[1] == leg.second.point.name
     and cells[2] == cut.length.text()
     and cells[3] == cut.span.text()
     and cells[4] == "+{leg.first.tie.allowance} {leg.first.tie.name}"
@@ -115,8 +115,8 @@ fn row(leg: Leg, cut: Cut, tension: Tension) -> List<Text> {
   claim is_row_for(result, leg, cut)
 
   [
-    leg.first.place.name,
-    leg.second.place.name,
+    leg.first.point.name,
+    leg.second.point.name,
     cut.length.text(),
     cut.span.text(),
     allowance(leg.first),

@@ -1,7 +1,7 @@
 // Builds a plan at another size, by multiplying the positions in its file as its maker would.
 import ./geometry { Coordinate, Point, are_opposite }
 import ./reading { is_multiple }
-import ./statements { Mistake, Place, Scale, Statement }
+import ./statements { Mistake, NamedPoint, Scale, Statement }
 
 // Returns 1 if the file has no `scale` line. The lookup module refuses a second one.
 pub fn scale_of(file: [(Int, Statement)]) -> Scale {
@@ -20,25 +20,25 @@ pub fn scale_points(take file: List<(Int, Statement)>, scale: Scale) -> List<(In
 
   is_mirrored = file.any(entry => entry.1 is :mirror)
   for edit entry in file {
-    :place(place) = entry.1 else continue
-    position = scale_point(place.position, scale) else {
-      message = "{place.name} is more than 100000 mm from the origin on one axis"
+    :point(point) = entry.1 else continue
+    position = scale_position(point.position, scale) else {
+      message = "{point.name} is more than 100000 mm from the origin on one axis"
       fail Mistake { line: entry.0, message }
     }
 
-    if is_mirrored and place.position.x != 0 and position.x == 0 {
-      message = "{place.name} shrinks to x = 0, where it would lose its image"
+    if is_mirrored and point.position.x != 0 and position.x == 0 {
+      message = "{point.name} shrinks to x = 0, where it would lose its image"
       fail Mistake { line: entry.0, message }
     }
 
-    entry.1 = :place(Place { ..place, position })
+    entry.1 = :point(NamedPoint { ..point, position })
   }
 
   file
 }
 
 // Returns none if the point ends up beyond the limit on positions.
-fn scale_point(point: Point, scale: Scale) -> Point? {
+fn scale_position(point: Point, scale: Scale) -> Point? {
   claim every scaled: Point { (result == scaled) == is_multiple(scaled, point, scale) }
 
   Point {
@@ -56,8 +56,8 @@ fn scale_coordinate(coordinate: Coordinate, scale: Scale) -> Coordinate? {
 // Rounding never makes a kite lopsided.
 pub proof fn images_stay_opposite(a: Point, b: Point, scale: Scale) {
   require are_opposite(a, b)
-  claim if scale_point(a, scale) is some(scaled) {
-    scale_point(b, scale) is some(image) and are_opposite(scaled, image)
+  claim if scale_position(a, scale) is some(scaled) {
+    scale_position(b, scale) is some(image) and are_opposite(scaled, image)
   }
 }
 

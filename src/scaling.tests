@@ -7,7 +7,7 @@ fn outcome(position: Str, extra_lines: Str) -> Text {
   text = "attach tip {position}\nleg tow:k tip:k\nknot tow 0 0 400\nangle 90\nline tow\n"
     + "allowance k 10\n{extra_lines}"
   bridle = Bridle.parse(text) catch e { return report.mistake(e) }
-  at = bridle.layout.legs[0].second.place.position
+  at = bridle.layout.legs[0].second.point.position
   "{at.x} {at.y} {at.z}"
 }
 

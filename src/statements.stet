@@ -19,22 +19,22 @@ pub type Thousandths = Decimal(3)
 
 pub type Role = attachment | knot
 
-// A named point that legs can be tied to.
-pub data Place { name: Text, role: Role, position: Point }
+// What an `attach` or a `knot` line gives. Legs can be tied to it.
+pub data NamedPoint { name: Text, role: Role, position: Point }
 
-// A knot that the program finds a position for.
+// What a `place` line gives: a knot that the program finds a position for.
 pub data PlacedKnot { name: Text, length: Length, says_spine: Bool }
 
 // One way to tie the end of a leg, such as a bowline.
 pub data Tie { name: Text, allowance: Allowance }
 
 // The end of a leg as it's written, before its names are looked up.
-pub data NamedEnd { place: Text, tie: Text }
+pub data NamedEnd { point: Text, tie: Text }
 
 pub type Statement =
   | angle(Angle)
   | tie(Tie)
-  | place(Place)
+  | point(NamedPoint)
   | placed_knot(PlacedKnot)
   | tow_knot(Text)
   | leg(NamedEnd, NamedEnd)
@@ -93,8 +93,8 @@ fn parse_statement(first_word: Str, operands: [Str]) -> Statement {
   match (keyword, operands) {
     (:angle, [degrees]) => :angle(parse_angle(degrees))
     (:allowance, [name, length]) => :tie(Tie { name, allowance: parse_allowance(length) })
-    (:attach, [name, x, y, z]) => :place(parse_place(:attachment, name, x, y, z))
-    (:knot, [name, x, y, z]) => :place(parse_place(:knot, name, x, y, z))
+    (:attach, [name, x, y, z]) => :point(parse_point(:attachment, name, x, y, z))
+    (:knot, [name, x, y, z]) => :point(parse_point(:knot, name, x, y, z))
     (:place, [name, length]) => :placed_knot(parse_placed_knot(name, length, false))
     (:place, [name, length, "spine"]) => :placed_knot(parse_placed_knot(name, length, true))
     (:line, [name]) => :tow_knot(name)
@@ -131,10 +131,10 @@ fn parse_scale(word: Str) -> Scale {
   fail Unreadable { message: "\"{word}\" isn't a scale of 0.1 to 10, in steps of 0.001" }
 }
 
-fn parse_place(role: Role, name: Str, x: Str, y: Str, z: Str) -> Place {
+fn parse_point(role: Role, name: Str, x: Str, y: Str, z: Str) -> NamedPoint {
   check_name(name)
   position = Point { x: parse_coordinate(x), y: parse_coordinate(y), z: parse_coordinate(z) }
-  Place { name, role, position }
+  NamedPoint { name, role, position }
 }
 
 fn parse_placed_knot(name: Str, word: Str, says_spine: Bool) -> PlacedKnot {
@@ -181,9 +181,9 @@ fn parse_coordinate(word: Str) -> Coordinate {
 }
 
 fn parse_end(word: Str) -> NamedEnd {
-  (place, after_colon) = word.cut(':')
-  if after_colon is some(tie) and not place.is_empty() and not tie.is_empty() {
-    return NamedEnd { place, tie }
+  (point, after_colon) = word.cut(':')
+  if after_colon is some(tie) and not point.is_empty() and not tie.is_empty() {
+    return NamedEnd { point, tie }
   }
 
   fail Unreadable { message: "\"{word}\" needs a point and how it's tied, as in nose:bowline" }

@@ -13,18 +13,22 @@ test "each kind of line is read, and comments and blank lines are counted" {
     (4, :tie(Tie { name: "loop", allowance: 40.5 })),
     (
       5,
-      :place(Place { name: "tow", role: :knot, position: Point { x: 0, y: -1500, z: 2_000_000 } }),
+      :point(NamedPoint {
+        name: "tow",
+        role: :knot,
+        position: Point { x: 0, y: -1500, z: 2_000_000 },
+      }),
     ),
     (
       6,
-      :place(Place {
+      :point(NamedPoint {
         name: "nose",
         role: :attachment,
         position: Point { x: 1000, y: 2000, z: 3000 },
       }),
     ),
     (7, :tow_knot("tow")),
-    (8, :leg(NamedEnd { place: "tow", tie: "loop" }, NamedEnd { place: "nose", tie: "bowline" })),
+    (8, :leg(NamedEnd { point: "tow", tie: "loop" }, NamedEnd { point: "nose", tie: "bowline" })),
   ]
   expect parse(text) == expected
 }

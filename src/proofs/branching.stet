@@ -3,8 +3,8 @@ part of branching
 
 spec fn leads_from_name(branch: Branch, name: Str, legs: [Leg]) -> Bool {
   leg = legs.get(branch.leg) else return false
-  (leg.first.place.name == name and leg.second.place == branch.far_end)
-    or (leg.second.place.name == name and leg.first.place == branch.far_end)
+  (leg.first.point.name == name and leg.second.point == branch.far_end)
+    or (leg.second.point.name == name and leg.first.point == branch.far_end)
 }
 
 // Whether each of the first `count` legs is listed under the names of both its ends, and no others.
@@ -14,8 +14,8 @@ spec fn is_index_of(legs_at: Map<Text, List<Branch>>, legs: [Leg], count: Int) -
       and every branch in branches { branch.leg < count and leads_from_name(branch, name, legs) }
   })
     and every i in 0..min(count, legs.size) {
-      is_under(legs[i].first.place.name, i, legs_at)
-        and is_under(legs[i].second.place.name, i, legs_at)
+      is_under(legs[i].first.point.name, i, legs_at)
+        and is_under(legs[i].second.point.name, i, legs_at)
     }
 }
 
@@ -61,8 +61,8 @@ proof fn adding_a_fork(
 proof fn reached_knots_have_forks(forks: [Fork], reached: Set<Text>, layout: Layout) {
   require is_partly_found(forks, reached, layout)
   claim every leg in layout.legs {
-    (if reached.has(leg.first.place.name) { has_fork_if_knot(leg.first.place, forks) })
-      and if reached.has(leg.second.place.name) { has_fork_if_knot(leg.second.place, forks) }
+    (if reached.has(leg.first.point.name) { has_fork_if_knot(leg.first.point, forks) })
+      and if reached.has(leg.second.point.name) { has_fork_if_knot(leg.second.point, forks) }
   }
 
   prove every fork in forks {

@@ -1,22 +1,22 @@
 // What's known about a draft while its names are looked up.
 part of lookup
 
-spec fn is_listed(place: Place, places: Map<Text, Given<Place>>) -> Bool {
-  places.get(place.name) is some(given) and given.value == place
+spec fn is_listed(point: NamedPoint, points: Map<Text, Given<NamedPoint>>) -> Bool {
+  points.get(point.name) is some(given) and given.value == point
 }
 
-spec fn are_ends_listed(leg: Leg, places: Map<Text, Given<Place>>) -> Bool {
-  is_listed(leg.first.place, places) and is_listed(leg.second.place, places)
+spec fn are_ends_listed(leg: Leg, points: Map<Text, Given<NamedPoint>>) -> Bool {
+  is_listed(leg.first.point, points) and is_listed(leg.second.point, points)
 }
 
 // Whether each point's mirror image is there too.
-spec fn has_all_images(places: Map<Text, Given<Place>>) -> Bool {
-  every _, given in places { has_image(given.value, places) }
+spec fn has_all_images(points: Map<Text, Given<NamedPoint>>) -> Bool {
+  every _, given in points { has_image(given.value, points) }
 }
 
-spec fn has_image(place: Place, places: Map<Text, Given<Place>>) -> Bool {
-  every image: Place {
-    if is_place_image(image, place) { is_listed(image, places) }
+spec fn has_image(point: NamedPoint, points: Map<Text, Given<NamedPoint>>) -> Bool {
+  every image: NamedPoint {
+    if is_point_image(image, point) { is_listed(image, points) }
   }
 }
 
@@ -32,7 +32,7 @@ spec fn is_draft_of(draft: Draft, file: [(Int, Statement)]) -> Bool {
     and (every name, tie in draft.ties {
       tie.value.name == name and reading.gives_tie(file, tie.value)
     })
-    and (every _, place in draft.places { reading.gives_place(file, place.value) })
+    and (every _, point in draft.points { reading.gives_point(file, point.value) })
     and (every point, load in draft.loads { reading.gives_load(file, point, load.value) })
     and are_legs_of(draft.legs, reading.leg_entries(file))
 }
@@ -44,7 +44,7 @@ spec fn has_recorded(draft: Draft, statement: Statement) -> Bool {
     :mirror => draft.mirror_line is not none
     :scale(_) => draft.scale_line is not none
     :tie(tie) => draft.ties.has(tie.name)
-    :place(place) => is_listed(place, draft.places)
+    :point(point) => is_listed(point, draft.points)
     :placed_knot(_) => false
     :load(point, load) => draft.loads.get(point)?.value == load
     :leg(_, _) => true
@@ -59,10 +59,13 @@ spec fn are_legs_of(legs: [Given<(NamedEnd, NamedEnd)>], entries: [(Int, Stateme
   }
 }
 
-spec fn adds_only_images(whole: Map<Text, Given<Place>>, half: Map<Text, Given<Place>>) -> Bool {
+spec fn adds_only_images(
+  whole: Map<Text, Given<NamedPoint>>,
+  half: Map<Text, Given<NamedPoint>>,
+) -> Bool {
   (every _, given in half { is_listed(given.value, whole) }) and every _, given in whole {
     is_listed(given.value, half)
-      or any _, original in half { is_place_image(given.value, original.value) }
+      or any _, original in half { is_point_image(given.value, original.value) }
   }
 }
 
@@ -73,8 +76,8 @@ spec fn is_looked_up(leg: Leg, written: Given<(NamedEnd, NamedEnd)>, draft: Draf
 }
 
 spec fn is_end_for(end: End, named: NamedEnd, draft: Draft) -> Bool {
-  draft.places.get(named.place) is some(place)
-    and place.value == end.place
+  draft.points.get(named.point) is some(point)
+    and point.value == end.point
     and draft.ties.get(named.tie) is some(tie)
     and tie.value == end.tie
 }
