@@ -14,7 +14,7 @@ part proofs/balance
 import ./geometry { Offset }
 import ./statics { takes_share }
 import ./stays { Stay, is_stay }
-import ./support { Force, Load, Support, are_in_line, exact, gives_share, holds, inner }
+import ./support { Force, LegForce, Support, are_in_line, exact, gives_share, holds, inner }
 
 pub data Tensions {
   shares: List<F64>,  // each leg's tension, as a multiple of the pull on the knot
@@ -27,27 +27,27 @@ pub type Balance =
   | stayed(Stay)           // Some legs pull against each other.
   | unheld                 // No tensions balance the pull.
 
-// A weight for the pull, and any number of loads. The loads on one leg add up.
-pub spec data Blend { pull_weight: Int, loads: List<Load> }
+// A weight for the pull, and any number of forces. The forces in one leg add up.
+pub spec data Blend { pull_weight: Int, forces: List<LegForce> }
 
 pub spec fn net_force(blend: Blend, pull: Offset) -> Force {
   Force {
-    x: blend.pull_weight * pull.x + blend.loads.sum(load => load.weight * load.offset.x),
-    y: blend.pull_weight * pull.y + blend.loads.sum(load => load.weight * load.offset.y),
-    z: blend.pull_weight * pull.z + blend.loads.sum(load => load.weight * load.offset.z),
+    x: blend.pull_weight * pull.x + blend.forces.sum(force => force.weight * force.offset.x),
+    y: blend.pull_weight * pull.y + blend.forces.sum(force => force.weight * force.offset.y),
+    z: blend.pull_weight * pull.z + blend.forces.sum(force => force.weight * force.offset.z),
   }
 }
 
 // Whether no leg pushes, and the forces cancel to within 1% of the pull.
 pub spec fn cancels(blend: Blend, pull: Offset, legs: [Offset]) -> Bool {
   net = net_force(blend, pull)
-  blend.loads.all(load => load.weight >= 0 and legs.get(load.leg) == load.offset)
+  blend.forces.all(force => force.weight >= 0 and legs.get(force.leg) == force.offset)
     and 10_000 * inner(net, net)
       <= blend.pull_weight * blend.pull_weight * inner(exact(pull), exact(pull))
 }
 
-pub spec fn pulls_on(loads: [Load], leg: Int) -> Bool {
-  loads.any(load => load.leg == leg and load.weight > 0)
+pub spec fn pulls_on(forces: [LegForce], leg: Int) -> Bool {
+  forces.any(force => force.leg == leg and force.weight > 0)
 }
 
 // Whether the forces can balance with every leg under tension at once.
@@ -55,7 +55,7 @@ pub spec fn can_all_be_taut(pull: Offset, legs: [Offset]) -> Bool {
   any blend: Blend {
     blend.pull_weight > 0
       and cancels(blend, pull, legs)
-      and every leg in 0..legs.size { pulls_on(blend.loads, leg) }
+      and every leg in 0..legs.size { pulls_on(blend.forces, leg) }
   }
 }
 
@@ -148,7 +148,7 @@ type Tally {
   claim @support_count > 0 or every is_taut in @is_taut { not is_taut }
   claim @blend.pull_weight >= @support_count >= 0 and cancels(@blend, @pull, @legs)
   claim every leg in 0..@legs.size {
-    if @is_taut[leg] { pulls_on(@blend.loads, leg) }
+    if @is_taut[leg] { pulls_on(@blend.forces, leg) }
   }
   claim every leg in 0..@legs.size {
     if @is_taut[leg] { can_be_taut(leg, @pull, @legs) }
@@ -161,7 +161,7 @@ fn Tally.new(pull: Offset, legs: [Offset]) -> Tally {
     support_count: 0,
     share_totals: List.filled(legs.size, 0.0),
     is_taut: List.filled(legs.size, false),
-    blend: proof_only(Blend { pull_weight: 0, loads: [] }),
+    blend: proof_only(Blend { pull_weight: 0, forces: [] }),
   }
 }
 
@@ -174,10 +174,10 @@ fn Tally.add(edit self, candidate: Support?) {
 
   found = candidate else return
   pull_force = F64(found.pull_weight) * @pull.to_floats().length()
-  for load in found.loads {
-    if load.weight == 0 { continue }
-    @share_totals[load.leg] += F64(load.weight) * load.offset.to_floats().length() / pull_force
-    if not @is_taut[load.leg] { @is_taut[load.leg] = found.pulls_enough(load, @pull) }
+  for force in found.forces {
+    if force.weight == 0 { continue }
+    @share_totals[force.leg] += F64(force.weight) * force.offset.to_floats().length() / pull_force
+    if not @is_taut[force.leg] { @is_taut[force.leg] = found.pulls_enough(force, @pull) }
   }
 
   @support_count += 1

@@ -5,7 +5,7 @@ import ./cutting { Cut, is_cutting_list }
 import ./geometry { Point }
 import ./layout { Layout }
 import ./lookup
-import ./placement
+import ./placing_spec
 import ./placing
 import ./reading { is_reading_once_scaled }
 import ./scaling
@@ -34,7 +34,7 @@ pub fn Bridle.parse(text: Str) -> Bridle {
   claim if succeeds {
     statements.parse(text) returns file
       and is_reading_once_scaled(result.layout, file, result.placed, result.scale)
-      and placement.is_placement_for(result.placed, file)
+      and placing_spec.is_placement_for(result.placed, file)
   }
 
   file = statements.parse(text)

@@ -11,7 +11,7 @@ import ./geometry { Point }
 import ./layout { Given, Layout }
 import ./lookup
 import ./mirroring
-import ./placement { has_its_aim, has_its_position, moment_of }
+import ./placing_spec { has_its_aim, has_its_position, moment_of }
 import ./reading
 import ./statements { ExactMillimetres, Mistake, NamedPoint, PlacedKnot, Statement }
 
@@ -24,7 +24,7 @@ pub data Sketch {
 
 // Returns the position of each placed knot, in the file's order.
 pub fn place_knots(file: [(Int, Statement)]) -> Map<Text, Point> {
-  claim if succeeds { placement.is_placement_for(result, file) }
+  claim if succeeds { placing_spec.is_placement_for(result, file) }
 
   place_lines = find_place_lines(file)
   if place_lines.is_empty() { return Map() }
@@ -53,7 +53,7 @@ pub fn place_knots(file: [(Int, Statement)]) -> Map<Text, Point> {
   }
 
   prove names_one_line(file, sketch.layout.tow_knot.name)
-  prove placement.is_sketch_of(sketch, file)
+  prove placing_spec.is_sketch_of(sketch, file)
   prove every name, _ in sketch.place_lines { found.has(name) }
   prove every name, position in found {
     sketch.place_lines.has(name) and positions.get(name) == position
@@ -81,7 +81,7 @@ pub fn fix_knots(
 }
 
 fn find_place_lines(file: [(Int, Statement)]) -> Map<Text, Given<PlacedKnot>> {
-  claim placement.are_place_lines_of(result, file)
+  claim placing_spec.are_place_lines_of(result, file)
 
   var place_lines = Map<Text, Given<PlacedKnot>>()
   for (line, statement) in file {
@@ -131,7 +131,7 @@ fn choose_stand_ins(
 
 // Returns the name that the file gives this point by, or its original if it's an image.
 fn Sketch.written_name(self, point: NamedPoint) -> Text {
-  claim result == placement.original_name(point, self)
+  claim result == placing_spec.original_name(point, self)
 
   if @is_mirrored and point.position.x < 0 { mirroring.point_image(point).name } else { point.name }
 }
@@ -164,7 +164,7 @@ fn Sketch.aims(self, forks: [Fork]) -> Map<Text, Aim> {
 }
 
 fn Sketch.aim(self, branches: [Branch], aims: Map<Text, Aim>) -> Aim {
-  claim placement.is_aim_for(result, branches, aims, self)
+  claim placing_spec.is_aim_for(result, branches, aims, self)
 
   var aim = Aim {}
   for branch in branches { aim = aim.plus(@counted(branch.far_end, aims)) }
@@ -213,7 +213,7 @@ fn Sketch.positions(self, forks: [Fork], aims: Map<Text, Aim>) -> Map<Text, Poin
 
 // `start` is where the knot before this one is, or none if this is the flying line's.
 fn Sketch.position(self, knot: NamedPoint, aim: Aim, start: Point?) -> Point {
-  claim if succeeds { placement.is_position_for(result, knot, aim, start, self) }
+  claim if succeeds { placing_spec.is_position_for(result, knot, aim, start, self) }
 
   given = @line_for(knot) else return knot.position
   length = given.value.length

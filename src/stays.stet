@@ -49,5 +49,5 @@ fn find_support(stay: Offset, pull: Offset, legs: [Offset]) -> Support? {
 
 // Returns the positions of the legs that the stay pulls against, in order.
 pub fn Stay.opponents(self) -> List<Size> {
-  @held_by.loads.filter(load => load.weight > 0).map(load => load.leg).sorted()
+  @held_by.forces.filter(force => force.weight > 0).map(force => force.leg).sorted()
 }

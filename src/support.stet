@@ -12,14 +12,14 @@ import ./statics { Weights, is_enough }
 // never quite in it. So a direction may be out by 1 part in this many, which is about 0.57 degrees.
 pub const tolerance = 100
 
-pub data Load {
+pub data LegForce {
   leg: Size,  // its position among the knot's legs
   offset: Offset,
   weight: i128,
 }
 
 // One way to hold a knot in place. The legs that it doesn't list carry nothing.
-pub data Support { pull_weight: i128, loads: List<Load> }
+pub data Support { pull_weight: i128, forces: List<LegForce> }
 
 // A vector with no limit on its size.
 pub spec data Force { x: Int, y: Int, z: Int }
@@ -34,9 +34,9 @@ pub spec fn outer(a: Force, b: Force) -> Force {
 // The sum of the forces on the knot.
 pub spec fn leftover(support: Support, pull: Offset) -> Force {
   Force {
-    x: support.pull_weight * pull.x + support.loads.sum(load => load.weight * load.offset.x),
-    y: support.pull_weight * pull.y + support.loads.sum(load => load.weight * load.offset.y),
-    z: support.pull_weight * pull.z + support.loads.sum(load => load.weight * load.offset.z),
+    x: support.pull_weight * pull.x + support.forces.sum(force => force.weight * force.offset.x),
+    y: support.pull_weight * pull.y + support.forces.sum(force => force.weight * force.offset.y),
+    z: support.pull_weight * pull.z + support.forces.sum(force => force.weight * force.offset.z),
   }
 }
 
@@ -60,7 +60,7 @@ pub spec fn are_in_line(legs: [Offset], pull: Offset) -> Bool {
 pub spec fn holds(support: Support, pull: Offset, legs: [Offset]) -> Bool {
   rest = leftover(support, pull)
   support.pull_weight > 0
-    and support.loads.all(load => load.weight >= 0 and legs.get(load.leg) == load.offset)
+    and support.forces.all(force => force.weight >= 0 and legs.get(force.leg) == force.offset)
     and 10_000 * inner(rest, rest)
       <= support.pull_weight * support.pull_weight * inner(exact(pull), exact(pull))
     and every leg in legs { is_nearly_square(exact(leg), rest) }
@@ -68,8 +68,8 @@ pub spec fn holds(support: Support, pull: Offset, legs: [Offset]) -> Bool {
 
 // Whether there's a support, and it puts at least 0.1% of the pull on this leg.
 pub spec fn gives_share(support: Support?, leg: Int, pull: Offset) -> Bool {
-  support is some(found) and any load in found.loads {
-    load.leg == leg and is_enough(load.weight, load.offset, found.pull_weight, pull)
+  support is some(found) and any force in found.forces {
+    force.leg == leg and is_enough(force.weight, force.offset, found.pull_weight, pull)
   }
 }
 
@@ -93,10 +93,10 @@ pub fn by_three(pull: Offset, legs: [Offset], i: Size, j: Size, k: Size) -> Supp
   if a_weight < 0 or b_weight < 0 or c_weight < 0 { return none }
   support = Support {
     pull_weight: sign * spanned,
-    loads: [
-      Load { leg: i, offset: a, weight: a_weight },
-      Load { leg: j, offset: b, weight: b_weight },
-      Load { leg: k, offset: c, weight: c_weight },
+    forces: [
+      LegForce { leg: i, offset: a, weight: a_weight },
+      LegForce { leg: j, offset: b, weight: b_weight },
+      LegForce { leg: k, offset: c, weight: c_weight },
     ],
   }
 
@@ -127,9 +127,9 @@ pub fn by_two(pull: Offset, legs: [Offset], i: Size, j: Size) -> Support? {
 
   support = Support {
     pull_weight: dot(normal, normal),
-    loads: [
-      Load { leg: i, offset: a, weight: a_weight },
-      Load { leg: j, offset: b, weight: b_weight },
+    forces: [
+      LegForce { leg: i, offset: a, weight: a_weight },
+      LegForce { leg: j, offset: b, weight: b_weight },
     ],
   }
 
@@ -160,7 +160,7 @@ pub fn by_one(pull: Offset, legs: [Offset], i: Size) -> Support? {
   weight = -dot(pull, a)
   proof one_takes_it_all(pull, a)
   if not leads_away(a, pull) or legs.any(leg => not is_unaffected(leg, pull, a)) { return none }
-  support = Support { pull_weight: dot(a, a), loads: [Load { leg: i, offset: a, weight }] }
+  support = Support { pull_weight: dot(a, a), forces: [LegForce { leg: i, offset: a, weight }] }
 
   spec rest = leftover(support, pull)
   proof has_length(exact(a))
@@ -174,12 +174,12 @@ pub fn by_one(pull: Offset, legs: [Offset], i: Size) -> Support? {
 // of a coordinate could decide whether a leg with nothing to do is accepted.
 const least_share = 1000
 
-pub fn Support.pulls_enough(self, load: Load, pull: Offset) -> Bool {
-  claim result == is_enough(load.weight, load.offset, @pull_weight, pull)
+pub fn Support.pulls_enough(self, force: LegForce, pull: Offset) -> Bool {
+  claim result == is_enough(force.weight, force.offset, @pull_weight, pull)
 
-  in_leg = product(load.weight, load.weight).mul_int(Int(dot(load.offset, load.offset)))
+  in_leg = product(force.weight, force.weight).mul_int(Int(dot(force.offset, force.offset)))
   in_pull = product(@pull_weight, @pull_weight).mul_int(Int(dot(pull, pull)))
-  load.weight > 0 and in_leg.mul_int(least_share * least_share).compare(in_pull) >= 0
+  force.weight > 0 and in_leg.mul_int(least_share * least_share).compare(in_pull) >= 0
 }
 
 // Whether the part of the pull that's across `line` would neither load `leg` nor make it slack.

@@ -3,7 +3,7 @@ import ./geometry { toward }
 // Each leg's weight, for a pull whose weight is 1.
 fn ratios(found: Support?) -> List<F64> {
   support = found else return []
-  support.loads.map(load => F64(load.weight) / F64(support.pull_weight))
+  support.forces.map(force => F64(force.weight) / F64(support.pull_weight))
 }
 
 test "three legs hold a pull that's between them, in whichever order they come" {
@@ -58,10 +58,13 @@ test "any offsets can be tried" (pull: Offset, a: Offset, b: Offset, c: Offset) 
 }
 
 test "exactly a thousandth of the pull is enough" {
-  support = Support { pull_weight: 3000, loads: [] }
-  expect support.pulls_enough(Load { leg: 0, offset: toward(3, 0, -4), weight: 3 }, toward(0, 3, 4))
+  support = Support { pull_weight: 3000, forces: [] }
+  expect support.pulls_enough(
+    LegForce { leg: 0, offset: toward(3, 0, -4), weight: 3 },
+    toward(0, 3, 4),
+  )
   expect not support.pulls_enough(
-    Load { leg: 0, offset: toward(2, 2, -4), weight: 3 },
+    LegForce { leg: 0, offset: toward(2, 2, -4), weight: 3 },
     toward(0, 3, 4),
   )
 }

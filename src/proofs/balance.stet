@@ -2,13 +2,13 @@
 part of balance
 
 spec fn blended(blend: Blend, found: Support) -> Blend {
-  Blend { pull_weight: blend.pull_weight + found.pull_weight, loads: blend.loads + found.loads }
+  Blend { pull_weight: blend.pull_weight + found.pull_weight, forces: blend.forces + found.forces }
 }
 
 proof fn blending_keeps_balance(blend: Blend, found: Support, pull: Offset, legs: [Offset]) {
   require blend.pull_weight >= 0 and cancels(blend, pull, legs)
   require found.pull_weight > 0
-  require cancels(Blend { pull_weight: found.pull_weight, loads: found.loads }, pull, legs)
+  require cancels(Blend { pull_weight: found.pull_weight, forces: found.forces }, pull, legs)
   claim cancels(blended(blend, found), pull, legs)
 
   spec a = net_force(blend, pull)
@@ -28,13 +28,13 @@ proof fn blending_keeps_balance(blend: Blend, found: Support, pull: Offset, legs
 spec fn alone(leg: Size, offset: Offset, pull: Offset) -> Support {
   Support {
     pull_weight: geometry.dot(offset, offset),
-    loads: [Load { leg, offset, weight: -geometry.dot(pull, offset) }],
+    forces: [LegForce { leg, offset, weight: -geometry.dot(pull, offset) }],
   }
 }
 
 // The sum of those for the first `count` legs.
 spec fn each_alone(pull: Offset, legs: [Offset], count: Size) -> Blend {
-  if count == 0 or count > legs.size { return Blend { pull_weight: 0, loads: [] } }
+  if count == 0 or count > legs.size { return Blend { pull_weight: 0, forces: [] } }
   blended(each_alone(pull, legs, count - 1), alone(count - 1, legs[count - 1], pull))
 }
 
@@ -43,7 +43,7 @@ proof fn legs_in_line_balance(pull: Offset, legs: [Offset], count: Size) {
 
   spec blend = each_alone(pull, legs, count)
   claim blend.pull_weight >= count and cancels(blend, pull, legs)
-  claim every leg in 0..count { pulls_on(blend.loads, leg) }
+  claim every leg in 0..count { pulls_on(blend.forces, leg) }
 
   if count > 0 {
     spec offset = legs[count - 1]

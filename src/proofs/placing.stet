@@ -15,9 +15,9 @@ proof fn aim_is_kept(
   after: Map<Text, Aim>,
   sketch: Sketch,
 ) {
-  require placement.is_aim_for(aim, branches, before, sketch)
+  require placing_spec.is_aim_for(aim, branches, before, sketch)
   require every name, known in before { after.get(name) == known }
-  claim placement.is_aim_for(aim, branches, after, sketch)
+  claim placing_spec.is_aim_for(aim, branches, after, sketch)
 
   prove every branch in branches {
     moment_of(branch.far_end, after, sketch) == moment_of(branch.far_end, before, sketch)

@@ -12,7 +12,7 @@ pub proof fn has_length(a: Force) {
 proof fn nothing_left_holds(support: Support, pull: Offset, legs: [Offset]) {
   require leftover(support, pull) == Force { x: 0, y: 0, z: 0 }
   require support.pull_weight > 0
-  require support.loads.all(load => load.weight >= 0 and legs.get(load.leg) == load.offset)
+  require support.forces.all(force => force.weight >= 0 and legs.get(force.leg) == force.offset)
   claim holds(support, pull, legs)
 }
 
