@@ -5,8 +5,8 @@ import cli
 import io
 import ./bridle { Bridle }
 import ./cutting
-import ./overload { Overloaded }
-import ./pull { Unbalanced }
+import ./overload
+import ./pull { FailingKnots }
 import ./report
 import ./statements { Mistake }
 
@@ -101,12 +101,8 @@ fn main() -> u8 {
         complain(report.mistake(mistake))
         return exit_bad_input
       }
-      Unbalanced(unbalanced) => {
-        for fault in unbalanced.faults { complain(report.fault(fault)) }
-        return exit_knot_fails
-      }
-      Overloaded(overloaded) => {
-        for knot in overloaded.knots { complain(report.overloaded_knot(knot)) }
+      FailingKnots(failing) => {
+        for fault in failing.faults { complain(report.fault(fault)) }
         return exit_knot_fails
       }
       OutputLost(lost) => {

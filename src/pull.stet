@@ -18,11 +18,16 @@ pub data Tension {
 // float's last bits, which mustn't round them in opposite ways.
 pub fn Tension.percent(self) -> F64 { (@share * 1e9).round() / 1e7 }
 
-// Legs are given by their positions among the fork's branches.
-pub type Reason = dead_end | idle_legs(List<Size>) | stayed(Stay) | drifts(Drift)
+// Why a knot fails. Legs are given by their positions among the fork's branches.
+pub type Reason =
+  | dead_end
+  | idle_legs(List<Size>)
+  | stayed(Stay)
+  | drifts(Drift)
+  | overloaded(List<Size>)  // The overload module finds these, once every knot balances.
 
 pub data Fault { fork: Fork, reason: Reason }
-pub data Unbalanced { faults: List<Fault> }
+pub data FailingKnots { faults: List<Fault> }
 
 // Returns the tension in each of the layout's legs, or fails with all the knots that can't balance.
 // The direction of the pull on a knot depends only on positions, so one fault doesn't hide another.
@@ -31,15 +36,15 @@ pub fn follow(layout: Layout, forks: [Fork]) -> List<Tension> {
   claim if succeeds { is_all_taut(layout) }
 
   // Every knot that can't balance is among the faults.
-  claim if fails Unbalanced(unbalanced) {
-    not unbalanced.faults.is_empty() and every fork in forks {
-      is_taut(fork, layout.angle) or is_blamed(fork, unbalanced.faults)
+  claim if fails FailingKnots(failing) {
+    not failing.faults.is_empty() and every fork in forks {
+      is_taut(fork, layout.angle) or is_blamed(fork, failing.faults)
     }
   }
 
   // A knot that certainly balances never is.
-  claim if fails Unbalanced(unbalanced) {
-    every fault in unbalanced.faults {
+  claim if fails FailingKnots(failing) {
+    every fault in failing.faults {
       forks.has(fault.fork) and is_fair(fault.reason, fault.fork, layout.angle)
     }
   }
@@ -56,7 +61,7 @@ pub fn follow(layout: Layout, forks: [Fork]) -> List<Tension> {
     }
   }
 
-  if not faults.is_empty() { fail Unbalanced { faults } }
+  if not faults.is_empty() { fail FailingKnots { faults } }
   tensions.map(tension => tension else panic("every leg branches from a knot"))
 }
 
@@ -99,6 +104,7 @@ pub spec fn is_fair(reason: Reason, fork: Fork, angle: Angle) -> Bool {
       is_pull_on(pull, fork, angle)
         and every leg in 0..legs.size { not takes_share(leg, pull, legs) }
     }
+    :overloaded(_) => false  // That's never why a knot can't balance.
   }
 }
 

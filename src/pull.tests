@@ -7,12 +7,13 @@ import ./testing/sprouting { Sprout, Tip }
 // Returns each leg's share of the pull, or each failing knot and its kind of fault.
 fn outcome(text: Str) -> List<Text> {
   bridle = lookup.parse(text)
-  tensions = follow(bridle, branching.find_forks(bridle)) catch Unbalanced(unbalanced) {
-    return unbalanced.faults.map(fault => match fault.reason {
+  tensions = follow(bridle, branching.find_forks(bridle)) catch FailingKnots(failing) {
+    return failing.faults.map(fault => match fault.reason {
       :dead_end => "{fault.fork.knot.name} is a dead end"
       :idle_legs(idle) => "{fault.fork.knot.name} idles {idle}"
       :stayed(stay) => "{fault.fork.knot.name} is stayed by {stay.leg}"
       :drifts(drift) => "{fault.fork.knot.name} drifts {drift.heading()}"
+      :overloaded(legs) => "{fault.fork.knot.name} overloads {legs}"
     })
   }
 

@@ -5,7 +5,6 @@ import ./bridle { Bridle }
 import ./cutting { Cut }
 import ./geometry { Point }
 import ./layout { End, Leg }
-import ./overload { Overload }
 import ./pull { Fault, Tension }
 import ./scaling
 import ./statements { ExactMillimetres, Mistake }
@@ -156,14 +155,11 @@ pub fn fault(found: Fault) -> Text {
 
       "the pull is {tenths(drift.degrees)} degrees outside what its legs can hold, so it would {effect}"
     }
+    :overloaded(legs) =>
+      "{legs_to(found.fork, legs)} would carry more than 100 times the flying line's pull"
   }
 
   "knot {found.fork.knot.name} fails: {why}"
-}
-
-pub fn overloaded_knot(found: Overload) -> Text {
-  "knot {found.fork.knot.name} fails: {legs_to(found.fork, found.legs)} would carry"
-    + " more than 100 times the flying line's pull"
 }
 
 fn legs_to(fork: Fork, branches: [Size]) -> Text {

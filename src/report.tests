@@ -1,3 +1,5 @@
+import ./overload
+
 fn list_for(name: Str, tension: Tension) -> List<Text> {
   bridle = Bridle.parse(
     "angle 90\nline a\nallowance x 1.5\nknot a 0 0 9\nattach {name} 0 0 0\nleg a:x {name}:x"
@@ -18,7 +20,7 @@ test "the most that a leg may carry is the most that prints as 10000.0%" {
   )
   expect (percentage(most), percentage(more)) == ("10000.0%", "10000.1%")
   overload.check([], [most])
-  expect overload.check([], [more]) fails overload.Overloaded { .. }
+  expect overload.check([], [more]) fails pull.FailingKnots { .. }
 }
 
 test "a name can't move the cursor over a length" {
