@@ -1,14 +1,4 @@
 // Decides whether a knot balances with every one of its legs under tension.
-//
-// Whatever tensions a pull gives the legs, they're a blend of supports that each use at most three.
-// So this tries them all: a leg can be taut only if some support loads it, and if each leg can,
-// then the average of the supports keeps them all taut at once. That takes time in proportion to
-// the cube of the number of legs, but it favors no leg, so mirror images get the same tension.
-//
-// The line's pull has to be what tensions the legs, so a knot is also refused if it has a stay.
-//
-// Several legs that are all in line with the pull just share it equally. Their supports would only
-// reflect how their ends were rounded.
 part proofs/balance
 
 import ./geometry { Offset }
@@ -68,7 +58,7 @@ pub spec fn can_be_taut(leg: Int, pull: Offset, legs: [Offset]) -> Bool {
 // Whether each leg can take at least 0.1% of the pull. If they're all in line with it, any one of
 // them could take it all.
 pub spec fn can_each_be_taut(pull: Offset, legs: [Offset]) -> Bool {
-  are_in_line(legs, pull) or every leg in 0..legs.size { can_be_taut(leg, pull, legs) }
+  are_in_line(pull, legs) or every leg in 0..legs.size { can_be_taut(leg, pull, legs) }
 }
 
 // `pull` and `legs` run from the knot to the far end of each cord.
@@ -87,20 +77,61 @@ pub fn judge(pull: Offset, legs: [Offset]) -> Balance {
   }
 
   // Legs that are all in line with the pull hold it, however rounding has moved them.
-  claim if are_in_line(legs, pull) { result is :taut(_) }
+  claim if are_in_line(pull, legs) { result is :taut(_) }
 
-  if legs.size > 1 and legs.all(leg => support.leads_away(leg, pull)) {
-    proof legs_in_line_balance(pull, legs, legs.size)
-    return :taut(Tensions {
-      shares: List.filled(legs.size, 1.0 / F64(legs.size)),
-      is_unique: false,
-    })
+  if is_bundle(pull, legs) {
+    :taut(share_equally(pull, legs))
+  } else {
+    judge_by_supports(pull, legs)
   }
+}
+
+// Whether there are several legs, all in line with the pull. Their supports would only reflect how
+// their ends were rounded. A lone leg has nothing to share, so its one support gives the only
+// answer: the part of the pull that lies along it, which can be a little less than all of it.
+fn is_bundle(pull: Offset, legs: [Offset]) -> Bool {
+  claim result == (legs.size > 1 and are_in_line(pull, legs))
+
+  legs.size > 1 and legs.all(leg => support.leads_away(pull, leg))
+}
+
+fn share_equally(pull: Offset, legs: [Offset]) -> Tensions {
+  proved require are_in_line(pull, legs)
+  claim can_all_be_taut(pull, legs)
+
+  proof legs_in_line_balance(pull, legs, legs.size)
+  Tensions { shares: List.filled(legs.size, 1.0 / F64(legs.size)), is_unique: false }
+}
+
+// Whatever tensions a pull gives the legs, they're a blend of supports that each use at most three.
+// So a leg can be taut only if some support loads it, and if each leg can, then the average of the
+// supports keeps them all taut at once.
+fn judge_by_supports(pull: Offset, legs: [Offset]) -> Balance {
+  tally = tally_supports(pull, legs)
+  if tally.support_count == 0 { return :unheld }
+  idle = tally.idle_legs()
+  if not idle.is_empty() { return :idle_legs(idle) }
+
+  // The line's pull has to be what tensions the legs.
+  if stays.find(pull, legs) is some(stay) { return :stayed(stay) }
+  :taut(tally.average())
+}
+
+// Tries every support. That takes time in proportion to the cube of the number of legs, but it
+// favors no leg, so mirror images get the same tension.
+fn tally_supports(pull: Offset, legs: [Offset]) -> Tally {
+  claim result.pull == pull and result.legs == legs
+  claim every leg in 0..legs.size {
+    if takes_share(leg, pull, legs) { result.is_taut[leg] }
+  }
+
+  // A lone leg that's in line with the pull is taut, even if it doesn't balance it exactly.
+  claim if legs.size == 1 and are_in_line(pull, legs) { result.is_taut[0] }
 
   var tally = Tally.new(pull, legs)
   for i in 0..legs.size {
     invariant has_tried(tally.is_taut, i, 0, 0, pull, legs)
-    invariant if i > 0 and are_in_line(legs, pull) { tally.is_taut[0] }
+    invariant if i > 0 and legs.size == 1 and are_in_line(pull, legs) { tally.is_taut[0] }
 
     tally.add(support.by_one(pull, legs, i))
     for j in 0..i {
@@ -119,20 +150,7 @@ pub fn judge(pull: Offset, legs: [Offset]) -> Balance {
     }
   }
 
-  if tally.support_count == 0 { return :unheld }
-  var idle = List<Size>()
-  for leg, is_taut in tally.is_taut {
-    invariant idle.is_empty() == tally.is_taut[..leg].all(each => each)
-
-    if not is_taut { idle.push(leg) }
-  }
-
-  if not idle.is_empty() { return :idle_legs(idle) }
-  if stays.find(pull, legs) is some(stay) { return :stayed(stay) }
-  :taut(Tensions {
-    shares: tally.share_totals.map(total => total / F64(tally.support_count)),
-    is_unique: tally.support_count == 1,
-  })
+  tally
 }
 
 // What the supports that have been found so far add up to.
@@ -183,4 +201,26 @@ fn Tally.add(edit self, candidate: Support?) {
   @support_count += 1
   proof blending_keeps_balance(@blend, found, @pull, @legs)
   @blend = proof_only(blended(@blend, found))
+}
+
+// Returns the legs that no support pulls on enough.
+fn Tally.idle_legs(self) -> List<Size> {
+  claim result.is_empty() == every is_taut in @is_taut { is_taut }
+  claim every leg in result { leg < @is_taut.size and not @is_taut[leg] }
+
+  var idle = List<Size>()
+  for leg, is_taut in @is_taut {
+    invariant idle.is_empty() == @is_taut[..leg].all(each => each)
+
+    if not is_taut { idle.push(leg) }
+  }
+
+  idle
+}
+
+fn Tally.average(self) -> Tensions {
+  Tensions {
+    shares: @share_totals.map(total => total / F64(@support_count)),
+    is_unique: @support_count == 1,
+  }
 }

@@ -207,3 +207,8 @@ test "legs are in line only if each leads away from the pull, to within 1 in 100
   expect verdict(outward, [straight, toward(0, 10_000, -999_949)]) == "idle [1]"
   expect verdict(outward, [straight, toward(0, 0, 1)]) == "idle [1]"
 }
+
+test "a lone leg that's in line takes just the part of the pull that lies along it" {
+  :taut(tensions) = judge(outward, [toward(0, 1, -100)]) else panic("the knot was refused")
+  expect tensions.is_unique and tensions.shares[0].to_fixed(5) == "0.99995"
+}

@@ -90,7 +90,7 @@ pub spec fn is_taut(fork: Fork, angle: Angle) -> Bool {
 pub spec fn is_fair(reason: Reason, fork: Fork, angle: Angle) -> Bool {
   legs = along_branches(fork)
   is_out_of_line = every pull: Offset {
-    if is_pull_on(pull, fork, angle) { not are_in_line(legs, pull) }
+    if is_pull_on(pull, fork, angle) { not are_in_line(pull, legs) }
   }
 
   is_out_of_line and match reason {

@@ -15,7 +15,11 @@ pub spec fn is_stay(stay: Stay, legs: [Offset]) -> Bool {
 }
 
 pub fn find(pull: Offset, legs: [Offset]) -> Stay? {
-  claim if result is some(stay) { is_stay(stay, legs) and dot(legs[stay.leg], pull) >= 0 }
+  claim if result is some(stay) { is_stay(stay, legs) }
+
+  // A leg that leans away from the pull is never called a stay. That's how `balance.judge` knows
+  // that a lone leg in line with the pull isn't refused as one.
+  claim if result is some(stay) { dot(legs[stay.leg], pull) >= 0 }
 
   for leg, offset in legs {
     // Legs that cancel can't all lean away from the pull, so only the others need to be tried.

@@ -46,13 +46,13 @@ pub spec fn is_nearly_square(a: Force, b: Force) -> Bool {
 }
 
 // Whether the leg leads straight away from the pull, to within 1 part in 100.
-pub spec fn is_in_line(leg: Force, pull: Force) -> Bool {
+pub spec fn is_in_line(pull: Force, leg: Force) -> Bool {
   across = outer(pull, leg)
   inner(pull, leg) < 0 and 10_000 * inner(across, across) <= inner(pull, pull) * inner(leg, leg)
 }
 
-pub spec fn are_in_line(legs: [Offset], pull: Offset) -> Bool {
-  not legs.is_empty() and every leg in legs { is_in_line(exact(leg), exact(pull)) }
+pub spec fn are_in_line(pull: Offset, legs: [Offset]) -> Bool {
+  not legs.is_empty() and every leg in legs { is_in_line(exact(pull), exact(leg)) }
 }
 
 // Whether the knot balances with no leg pushing. Up to 1% of the pull may be left over, but only at
@@ -154,12 +154,14 @@ pub fn by_one(pull: Offset, legs: [Offset], i: Size) -> Support? {
   require i < legs.size
   claim if result is some(found) { holds(found, pull, legs) }
   claim if statics.takes_it_all(i, pull, legs) { gives_share(result, i, pull) }
-  claim if legs.size == 1 and are_in_line(legs, pull) { gives_share(result, i, pull) }
+
+  // A knot's only leg gets the whole tolerance, as there's no other that it could slacken.
+  claim if legs.size == 1 and are_in_line(pull, legs) { gives_share(result, i, pull) }
 
   a = legs[i]
   weight = -dot(pull, a)
   proof one_takes_it_all(pull, a)
-  if not leads_away(a, pull) or legs.any(leg => not is_unaffected(leg, pull, a)) { return none }
+  if not leads_away(pull, a) or legs.any(leg => not is_unaffected(leg, pull, a)) { return none }
   support = Support { pull_weight: dot(a, a), forces: [LegForce { leg: i, offset: a, weight }] }
 
   spec rest = leftover(support, pull)
@@ -219,8 +221,8 @@ pub fn is_near_plane(offset: Offset, normal: Vector) -> Bool {
 }
 
 // Whether the leg leads straight away from the pull, to within the tolerance.
-pub fn leads_away(leg: Offset, pull: Offset) -> Bool {
-  claim result == is_in_line(exact(leg), exact(pull))
+pub fn leads_away(pull: Offset, leg: Offset) -> Bool {
+  claim result == is_in_line(exact(pull), exact(leg))
 
   across = cross(pull, leg)
   (swing, lengths) = (dot(across, across), dot(pull, pull) * dot(leg, leg))

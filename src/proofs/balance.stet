@@ -39,7 +39,7 @@ spec fn each_alone(pull: Offset, legs: [Offset], count: Size) -> Blend {
 }
 
 proof fn legs_in_line_balance(pull: Offset, legs: [Offset], count: Size) {
-  require are_in_line(legs, pull) and count <= legs.size
+  require are_in_line(pull, legs) and count <= legs.size
 
   spec blend = each_alone(pull, legs, count)
   claim blend.pull_weight >= count and cancels(blend, pull, legs)
