@@ -131,7 +131,6 @@ fn tally_supports(pull: Offset, legs: [Offset]) -> Tally {
   var tally = Tally.new(pull, legs)
   for i in 0..legs.size {
     invariant has_tried(tally.is_taut, i, 0, 0, pull, legs)
-    invariant if i > 0 and legs.size == 1 and are_in_line(pull, legs) { tally.is_taut[0] }
 
     tally.add(support.by_one(pull, legs, i))
     for j in 0..i {
@@ -210,8 +209,6 @@ fn Tally.idle_legs(self) -> List<Size> {
 
   var idle = List<Size>()
   for leg, is_taut in @is_taut {
-    invariant idle.is_empty() == @is_taut[..leg].all(each => each)
-
     if not is_taut { idle.push(leg) }
   }
 

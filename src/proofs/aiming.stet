@@ -15,7 +15,7 @@ proof fn never_half(n: Int, length: Int, x: Int, y: Int, z: Int) {
 
   // A square is a multiple of 4, plus 1 if it's odd.
   fours = a * a + a * i + b * b + b * j + c * c + c * k
-  prove x * x == 4 * (a * a + a * i) + i by { cases i == 0 }
+  prove x * x == 4 * (a * a + a * i) + i by { cases i == 0 }  // That holds for x.
   prove y * y == 4 * (b * b + b * j) + j by { cases j == 0 }  // The same goes for y and z.
   prove z * z == 4 * (c * c + c * k) + k by { cases k == 0 }  // So `sum` is 4 * fours + i + j + k.
   sum = x * x + y * y + z * z
